@@ -1,0 +1,44 @@
+// Who wears which mask.
+import ./cast { Guest, Mask }
+
+// There's one slot for each guest, so every guest wears exactly one mask.
+pub type Wardrobe { worn: [Mask; 8] }
+  // No mask is ever created or lost: each of the eight is on exactly one face.
+  claim every mask: Mask { @worn.count(other => other == mask) == 1 }
+
+// Each guest starts in a mask of their own house.
+pub fn Wardrobe.new() -> Wardrobe {
+  claim every guest: Guest { result.mask_of(guest).house == guest.house }
+
+  Wardrobe {
+    worn: [
+      :sun_lion, :sun_fox, :sun_jester, :sun_heron, :moon_lion, :moon_fox, :moon_jester,
+      :moon_heron,
+    ],
+  }
+}
+
+pub fn Wardrobe.mask_of(self, guest: Guest) -> Mask { @worn[Int(guest)] }
+
+pub fn Wardrobe.wearer_of(self, mask: Mask) -> Guest {
+  claim @mask_of(result) == mask
+
+  Guest.all[@worn.find(mask) else panic("every mask is worn")]
+}
+
+pub fn Wardrobe.trade(edit self, one: Guest, other: Guest) {
+  claim @mask_of(one) == old @mask_of(other) and @mask_of(other) == old @mask_of(one)
+  claim every guest: Guest {
+    guest == one or guest == other or @mask_of(guest) == old @mask_of(guest)
+  }
+
+  @worn.swap(Int(one), Int(other))
+}
+
+test "each mask is still on one face after any trades" (trades: List<(Guest, Guest)>) {
+  var wardrobe = Wardrobe()
+  for (one, other) in trades { wardrobe.trade(one, other) }
+  for mask in Mask.all {
+    expect Guest.all.filter(guest => wardrobe.mask_of(guest) == mask) == [wardrobe.wearer_of(mask)]
+  }
+}
