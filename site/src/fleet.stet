@@ -1,0 +1,84 @@
+// Where each guest's gondola is.
+import ./canal { Square }
+import ./cast { Figure, Guest, House }
+
+pub type Fleet { squares: [Square; 8] }
+  // Two gondolas never share a square. The ball has room for everyone.
+  claim every i in 0..8 {
+    every j in 0..8 {
+      i == j or @squares[i] != @squares[j] or @squares[i].is_ball()
+    }
+  }
+
+// The fleets start as mirror images, so neither has a shorter way.
+pub fn Fleet.new() -> Fleet {
+  claim every guest: Guest { result.square_of(guest).row <= 1 }
+
+  Fleet {
+    squares: [
+      Square { lane: 0, row: 0 },
+      Square { lane: 1, row: 1 },
+      Square { lane: 2, row: 0 },
+      Square { lane: 2, row: 1 },
+      Square { lane: 5, row: 0 },
+      Square { lane: 4, row: 1 },
+      Square { lane: 3, row: 0 },
+      Square { lane: 3, row: 1 },
+    ],
+  }
+}
+
+pub fn Fleet.square_of(self, guest: Guest) -> Square { @squares[Int(guest)] }
+
+pub fn Fleet.has_landed(self, guest: Guest) -> Bool { @square_of(guest).is_ball() }
+
+pub fn Fleet.is_free(self, square: Square) -> Bool { square.is_ball() or not @squares.has(square) }
+
+pub fn Fleet.are_adjacent(self, one: Guest, other: Guest) -> Bool {
+  canal.are_adjacent(@square_of(one), @square_of(other))
+}
+
+// A fleet knows nothing of masks, so only faces can count toward a score.
+pub fn Fleet.score(self, house: House) -> Int {
+  Guest.all.count(guest => guest.house == house and @has_landed(guest))
+}
+
+// Whether this guest could be poled to `to`, in a mask of this figure.
+pub fn Fleet.can_pole(self, guest: Guest, figure: Figure, to: Square) -> Bool {
+  from = @square_of(guest)
+  (across, ahead) = (to.lane - from.lane, to.row - from.row)
+  if not canal.has_stroke(figure, across.abs(), ahead) { return false }
+
+  // Only the guards take a gondola under the bridge.
+  if from.is_past_bridge() != to.is_past_bridge() { return false }
+
+  // A stroke of two rows needs clear water on the way.
+  if ahead == 2 and not @is_free(Square { lane: from.lane + across / 2, row: from.row + 1 }) {
+    return false
+  }
+
+  @is_free(to)
+}
+
+// Each figure's strokes are among these, as lanes across and rows ahead.
+const strokes = [(-2, 1), (-2, 2), (-1, 1), (0, 1), (0, 2), (1, 1), (2, 1), (2, 2)]
+
+pub fn Fleet.destinations(self, guest: Guest, figure: Figure) -> List<Square> {
+  claim every to: Square { result.has(to) == @can_pole(guest, figure, to) }
+
+  from = @square_of(guest)
+  var found = List<Square>()
+  for (across, ahead) in strokes {
+    if from.shifted(across, ahead) is some(to) and @can_pole(guest, figure, to) { found.push(to) }
+  }
+
+  found
+}
+
+pub fn Fleet.put(edit self, guest: Guest, square: Square) {
+  require @is_free(square)
+  claim @square_of(guest) == square
+  claim every other: Guest { other == guest or @square_of(other) == old @square_of(other) }
+
+  @squares[Int(guest)] = square
+}
