@@ -76,7 +76,7 @@ pub fn Fleet.destinations(self, guest: Guest, figure: Figure) -> List<Square> {
 }
 
 pub fn Fleet.put(edit self, guest: Guest, square: Square) {
-  require @is_free(square)
+  proved require @is_free(square)
   claim @square_of(guest) == square
   claim every other: Guest { other == guest or @square_of(other) == old @square_of(other) }
 

@@ -35,6 +35,14 @@ pub fn Wardrobe.trade(edit self, one: Guest, other: Guest) {
   @worn.swap(Int(one), Int(other))
 }
 
+// Passes the first guest's mask down the chain, by one trade for each link.
+pub fn Wardrobe.pass_along(edit self, chain: [Guest]) {
+  claim every guest: Guest { chain.has(guest) or @mask_of(guest) == old @mask_of(guest) }
+  claim if chain.size > 0 { @mask_of(chain[chain.size - 1]) == old @mask_of(chain[0]) }
+
+  for at in 1..chain.size { @trade(chain[at - 1], chain[at]) }
+}
+
 test "each mask is still on one face after any trades" (trades: List<(Guest, Guest)>) {
   var wardrobe = Wardrobe()
   for (one, other) in trades { wardrobe.trade(one, other) }

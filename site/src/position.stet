@@ -1,0 +1,158 @@
+// The rules of a turn. `Position.play` is the only way that a position changes.
+import ./bridge { open_arches }
+import ./canal { Square }
+import ./cast { Guest, House, Mask }
+import ./fleet { Fleet }
+import ./wardrobe { Wardrobe }
+
+pub const guests_to_win = 2
+pub const max_trades = 3
+
+// A trade names a chain of guests. The first trades with the second, who trades with the third, and
+// so on. So the first guest's mask ends on the last, and every other mask moves back by one.
+pub type Move = pole(guest: Guest, to: Square) | trade(chain: List<Guest>) | wait
+
+pub type Position {
+  pub readonly fleet: Fleet,
+  pub readonly wardrobe: Wardrobe,
+  pub readonly turn: House,
+
+  // The guests who traded in the last turn. They can't trade in this one, or every trade could be
+  // undone at once.
+  pub readonly tied: List<Guest> = [],
+
+  // Whether the house to move traded in its own last turn. If so it can't trade in this one, or a
+  // match might never end.
+  pub readonly has_just_traded: Bool = false,
+}
+  // There's never a tie.
+  claim @fleet.score(:sun) < guests_to_win or @fleet.score(:moon) < guests_to_win
+
+pub fn Position.new(fleet: Fleet, wardrobe: Wardrobe, turn: House) -> Position {
+  require fleet.score(:sun) < guests_to_win and fleet.score(:moon) < guests_to_win
+
+  Position { fleet, wardrobe, turn }
+}
+
+pub fn Position.mask_of(self, guest: Guest) -> Mask { @wardrobe.mask_of(guest) }
+pub fn Position.square_of(self, guest: Guest) -> Square { @fleet.square_of(guest) }
+pub fn Position.commander_of(self, guest: Guest) -> House { @mask_of(guest).house }
+
+pub fn Position.winner(self) -> House? {
+  // Scoring follows the face: a house has won just when two of its own guests are at the ball.
+  claim every house: House {
+    (result == house) == any one: Guest {
+      any other: Guest {
+        one != other
+          and one.house == house
+          and other.house == house
+          and @square_of(one).row == canal.ball_row
+          and @square_of(other).row == canal.ball_row
+      }
+    }
+  }
+
+  if @fleet.score(:sun) >= guests_to_win { return House.sun }
+  if @fleet.score(:moon) >= guests_to_win { return House.moon }
+  none
+}
+
+pub fn Position.destinations(self, guest: Guest) -> List<Square> {
+  @fleet.destinations(guest, @mask_of(guest).figure)
+}
+
+pub fn Position.may_pole(self, guest: Guest, to: Square) -> Bool {
+  @commander_of(guest) == @turn and @fleet.can_pole(guest, @mask_of(guest).figure, to)
+}
+
+// Whether the house to move may begin a chain of trades with this guest's mask.
+pub fn Position.may_offer(self, guest: Guest) -> Bool {
+  @commander_of(guest) == @turn and not @has_just_traded and not @tied.has(guest)
+}
+
+// Whether a mask that has come along `chain` may be passed on to `next`.
+pub fn Position.may_pass_on(self, chain: [Guest], next: Guest) -> Bool {
+  holder = chain.last() else return false
+  chain.size <= max_trades
+    and @fleet.are_adjacent(holder, next)
+    and not chain.has(next)
+    and not @tied.has(next)
+}
+
+pub fn Position.may_trade(self, chain: [Guest]) -> Bool {
+  if chain.size < 2 or not @may_offer(chain[0]) { return false }
+  for at in 1..chain.size {
+    if not @may_pass_on(chain[..at], chain[at]) { return false }
+  }
+
+  true
+}
+
+// A house that can pole or trade has to, even if that helps its rival.
+fn Position.is_stuck(self) -> Bool {
+  Guest.all.all(guest => {
+    can_pole = @commander_of(guest) == @turn and not @destinations(guest).is_empty()
+    can_trade = @may_offer(guest) and Guest.all.any(next => @may_pass_on([guest], next))
+    not can_pole and not can_trade
+  })
+}
+
+pub fn Position.allows(self, move: Move) -> Bool {
+  if @winner() is not none { return false }
+  match move {
+    :pole(guest, to) => @may_pole(guest, to)
+    :trade(chain) => @may_trade(chain)
+    :wait => @is_stuck()
+  }
+}
+
+// Returns false, and changes nothing, if the rules don't allow the move.
+pub fn Position.play(edit self, move: Move) -> Bool {
+  claim result == old @allows(move)
+  claim if result { @turn == old @turn.rival() } else { identical(self, old self) }
+
+  // Command follows the mask, whatever face is beneath it.
+  claim if result and move is :pole(guest, to) {
+    old @mask_of(guest).house == old @turn
+      and old @fleet.can_pole(guest, old @mask_of(guest).figure, to)
+  }
+
+  claim if result and move is :trade(chain) { old @mask_of(chain[0]).house == old @turn }
+
+  // Only a trade moves a mask, and only a pole lands a guest.
+  claim if move is not :trade(_) { identical(@wardrobe, old @wardrobe) }
+  claim every guest: Guest {
+    @fleet.has_landed(guest)
+      == (old @fleet.has_landed(guest)
+        or (result and move is :pole(poled, to) and poled == guest and to.is_ball()))
+  }
+
+  if not @allows(move) { return false }
+  var fleet = copy @fleet, wardrobe = copy @wardrobe, tied = List<Guest>()
+  match move {
+    :pole(guest, to) => fleet.put(guest, to)
+    :trade(chain) => {
+      wardrobe.pass_along(chain)
+      tied = chain
+    }
+    :wait => {}
+  }
+
+  open_arches(edit fleet, wardrobe)
+  self = Position {
+    fleet,
+    wardrobe,
+    turn: @turn.rival(),
+    tied,
+    has_just_traded: not @tied.is_empty(),
+  }
+
+  true
+}
+
+// The position that a legal move leads to.
+pub fn Position.after(self, move: Move) -> Position {
+  var next = copy self
+  if not next.play(move) { panic("the move isn't legal") }
+  next
+}
