@@ -80,19 +80,27 @@ pub fn Position.may_pass_on(self, chain: [Guest], next: Guest) -> Bool {
 }
 
 pub fn Position.may_trade(self, chain: [Guest]) -> Bool {
-  if chain.size < 2 or not @may_offer(chain[0]) { return false }
-  for at in 1..chain.size {
+  // Every chain begins with a single trade, which would be legal by itself.
+  spec begins_well = chain.size >= 2 and @may_begin(chain[0], chain[1])
+  claim if chain.size == 2 { result == begins_well } else { begins_well or not result }
+
+  if chain.size < 2 or not @may_begin(chain[0], chain[1]) { return false }
+  for at in 2..chain.size {
     if not @may_pass_on(chain[..at], chain[at]) { return false }
   }
 
   true
 }
 
+pub fn Position.may_begin(self, one: Guest, other: Guest) -> Bool {
+  @may_offer(one) and @may_pass_on([one], other)
+}
+
 // A house that can pole or trade has to, even if that helps its rival.
 fn Position.is_stuck(self) -> Bool {
   Guest.all.all(guest => {
     can_pole = @commander_of(guest) == @turn and not @destinations(guest).is_empty()
-    can_trade = @may_offer(guest) and Guest.all.any(next => @may_pass_on([guest], next))
+    can_trade = Guest.all.any(other => @may_begin(guest, other))
     not can_pole and not can_trade
   })
 }

@@ -1,0 +1,55 @@
+import ./cast { House }
+import ./helpers { random_match }
+import ./moves { legal_moves }
+import ./setup { opening, square_named, written }
+
+// Alba is at the ball, and Bruno is a stroke from it in a Moon mask. Moon has one other gondola.
+fn bruno_at_the_steps(livia_square: Str) -> Position {
+  written(
+    "a7 moon_heron, a6 moon_lion, a1 sun_jester, c1 sun_heron, {livia_square} moon_jester, f4 moon_fox, e1 sun_fox, a4 sun_lion",
+    turn: :moon,
+  )
+}
+
+test "a fatal proposal is replaced by the only safe move" {
+  position = bruno_at_the_steps("f3")
+  fatal = Move.pole(:bruno, square_named("a7"))
+  expect hands_over(position, fatal)
+  expect safeguard(position, fatal) is some(move) and not hands_over(position, move)
+  expect choose(position, each(:novice, :courtier, :doge), 1) != fatal
+}
+
+test "with no safe move, it lands the winning guest" {
+  position = bruno_at_the_steps("d4")
+  expect choose(position, :doge, 1) == Move.pole(:bruno, square_named("a7"))
+}
+
+test "at every level, it takes a win that's there" (seed: u8) {
+  for position in random_match(seed) {
+    wins = legal_moves(position).filter(move => position.after(move).winner() == position.turn)
+    if wins.is_empty() { continue }
+    for level in [Level.novice, :courtier] {
+      expect choose(position, level, seed) is some(move) and wins.has(move)
+    }
+  }
+}
+
+fn winner_between(sun: Level, moon: Level, seed: Int) -> House? {
+  var position = opening(seed % 24)
+  while choose(position, if position.turn == :sun { sun } else { moon }, seed) is some(move) {
+    position = position.after(move)
+  }
+
+  position.winner()
+}
+
+test "the Courtier usually beats the Novice, from either side" {
+  set_time_limit(120s)
+  var wins = 0
+  for seed in 0..6 {
+    if winner_between(:courtier, :novice, seed) == House.sun { wins += 1 }
+    if winner_between(:novice, :courtier, seed) == House.moon { wins += 1 }
+  }
+
+  expect wins >= 9
+}
