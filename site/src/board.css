@@ -1,0 +1,13 @@
+.board {
+  position: relative;
+  overflow: hidden;
+  border-radius: 14px;
+  box-shadow: 0 0 0 1px var(--edge), 0 20px 60px rgb(0 0 0 / 0.5);
+  user-select: none;
+}
+
+svg { display: block; width: 100%; height: auto }
+
+.piece { transition: translate 0.42s ease-in-out }
+.afloat { transition: opacity 0.3s }
+.indoors .afloat { opacity: 0 }

@@ -1,0 +1,33 @@
+// Where things go in the picture of the canal, in the units of its viewBox.
+import ./canal { Lane, Square, ball_row, gate_row, lanes }
+import ./cast { House }
+
+pub data Point { x: Int, y: Int }
+
+pub const lane_width = 112
+pub const row_height = 90
+pub const quay_width = 26
+pub const bridge_height = 78
+
+pub const water_top = 186
+pub const bridge_top = water_top + (ball_row - gate_row - 1) * row_height
+pub const width = 2 * quay_width + lanes * lane_width
+pub const height = water_top + ball_row * row_height + bridge_height + 22
+
+pub fn lane_middle(lane: Lane) -> Int { quay_width + lane * lane_width + lane_width / 2 }
+
+pub fn middle_of(square: Square) -> Point {
+  x = lane_middle(square.lane)
+  if square.is_ball() { return Point { x, y: water_top - 26 } }
+  top = water_top + (ball_row - 1 - square.row) * row_height
+  Point { x, y: top + row_height / 2 + if square.is_past_bridge() { 0 } else { bridge_height } }
+}
+
+// Each house has two balconies on the palace, for the guests that it has landed.
+pub fn balcony(house: House, place: Int) -> Point {
+  offset = 250 - 112 * place
+  Point { x: width / 2 + if house == :sun { -offset } else { offset }, y: 86 }
+}
+
+expect middle_of(Square { lane: 0, row: 5 }) == Point { x: 82, y: 231 }
+expect middle_of(Square { lane: 5, row: 3 }) == Point { x: 642, y: 489 }
