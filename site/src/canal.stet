@@ -4,6 +4,7 @@
 //     rows 4, 5   open water
 //                 the bridge, with Moon's three arches on the left and Sun's three on the right
 //     rows 0 to 3 open water, where the gondolas start
+import json { Json }
 import ./cast { Figure, House }
 
 pub const lanes = 6
@@ -12,7 +13,7 @@ pub const ball_row = 6
 
 pub type Lane = Int where 0 <= it < lanes
 pub type Row = Int where 0 <= it <= ball_row
-pub data Square { lane: Lane, row: Row }
+pub data Square is Json { lane: Lane, row: Row }
 
 // Returns none if that would be outside the canal.
 pub fn Square.shifted(self, across: Int, ahead: Int) -> Square? {

@@ -1,4 +1,5 @@
 // The two houses, their eight guests, and the eight masks that go round among them.
+import json { Json }
 
 pub table House | title: Str {
   sun           | "Sun"
@@ -44,3 +45,6 @@ pub table Mask | house: House | figure: Figure {
 }
 
 pub fn Mask.title(self) -> Text { "{@house.title} {@figure.title}" }
+
+pub House is Json
+pub Guest is Json

@@ -1,4 +1,5 @@
 // The computer's choice of move. The search proposes one, and a small proved check decides.
+import json { Json }
 import ./canal { Square }
 import ./cast { Guest }
 import ./position { Move, Position }
@@ -9,6 +10,8 @@ pub table Level | title: Str | depth: Int | blur: Int {
   courtier      | "Courtier" | 4          | 20
   doge          | "Doge"     | 8          | 6
 }
+
+pub Level is Json
 
 // The search stops after this many positions, so that nobody waits long for a move.
 const budget = 150_000

@@ -1,4 +1,5 @@
 // The rules of a turn. `Position.play` is the only way that a position changes.
+import json { Json }
 import ./bridge { open_arches }
 import ./canal { Square }
 import ./cast { Guest, House, Mask }
@@ -10,7 +11,7 @@ pub const max_trades = 3
 
 // A trade names a chain of guests. The first trades with the second, who trades with the third, and
 // so on. So the first guest's mask ends on the last, and every other mask moves back by one.
-pub type Move = pole(guest: Guest, to: Square) | trade(chain: List<Guest>) | wait
+pub type Move is Json = pole(guest: Guest, to: Square) | trade(chain: List<Guest>) | wait
 
 pub type Position {
   pub readonly fleet: Fleet,
