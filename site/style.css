@@ -24,3 +24,6 @@ body {
 @media (prefers-reduced-motion: reduce) {
   *, *::before, *::after { animation: none !important; transition: none !important }
 }
+
+h1, h2, h3 { font-family: var(--font-heading) }
+section > h2 { color: var(--faded); font-size: 0.8rem; letter-spacing: 0.12em; text-transform: uppercase }

@@ -1,8 +1,83 @@
-import test_tabs { css, open_tab }
+import test_tabs { css, open_tab, wait }
+import ./record { Record }
+import ./visitor { chronicle, drawn_at, open_match, pick, pole, scores, status }
 
 with test_tabs
 
-test "the canal has eight guests and eight masks" {
+test "the canal starts with eight guests, each drawn under one mask" {
   tab = open_tab("/")
   expect tab.count(css("[data-guest]")) == 8 and tab.count(css("[data-mask]")) == 8
+  expect drawn_at(tab, "alba") == "82px 759px" and drawn_at(tab, "sun_lion") == "82px 759px"
+  expect drawn_at(tab, "orso") == "418px 669px" and drawn_at(tab, "moon_heron") == "418px 669px"
+  expect status(tab) == "Your move" and scores(tab) == ["0 of 2", "0 of 2"]
+}
+
+test "picking a guest shows where her mask can go, and picking her again lets go" {
+  tab = open_tab("/")
+  pick(tab, "bruno")
+  expect tab.texts(css(".destination")) == ["a3", "c3", "d4"]
+  pick(tab, "bruno")
+  expect tab.count(css(".destination")) == 0
+}
+
+test "a rival's gondola can't be poled" {
+  tab = open_tab("/")
+  pick(tab, "livia")
+  expect tab.count(css(".destination")) == 0
+}
+
+test "the computer answers a move, and nothing can be picked meanwhile" {
+  tab = open_tab("/")
+  pick(tab, "alba")
+  tab.click("Pole to a3")
+  wait(500ms)
+  expect drawn_at(tab, "alba") == "82px 579px" and status(tab) == "The Novice is thinking…"
+  pick(tab, "livia")
+  expect tab.count(css(".destination")) == 0
+  wait(3s)
+  expect status(tab) == "Your move"
+  expect chronicle(tab) is [reply, "Sun poles Alba to a3."] and reply.starts_with("Moon ")
+}
+
+test "a gondola stops at the bridge, and then slides under it" {
+  tab = open_match(Record { rival: :friend })
+  pick(tab, "bruno")
+  tab.click("Pole to d4")
+  wait(100ms)
+  expect drawn_at(tab, "bruno") == "418px 489px"
+  wait(1s)
+  expect drawn_at(tab, "bruno") == "418px 321px" and status(tab) == "Moon to move"
+  expect chronicle(tab) == ["Sun poles Bruno to d4. Bruno slips under the bridge."]
+}
+
+test "a match outlasts a reload, even in the middle of a move" {
+  tab = open_tab("/")
+  pick(tab, "alba")
+  tab.click("Pole to a3")
+  tab.reload()
+  wait(3s)
+  expect chronicle(tab).size == 2 and status(tab) == "Your move"
+}
+
+test "with two tabs open, the computer still moves just once" {
+  (one, other) = (open_tab("/"), open_tab("/"))
+  pole(one, "alba", "a3")
+  wait(5s)
+  expect chronicle(one).size == 2 and chronicle(other) == chronicle(one)
+}
+
+test "a save that can't be read gives a fresh match" {
+  tab = open_tab("/")
+  tab.store(:local, "match", each("nonsense", `{"start":{"deal":99}}`, `{"moves":[{"trade":[]}]}`))
+  tab.reload()
+  pole(tab, "alba", "a3")
+  expect chronicle(tab).last() == "Sun poles Alba to a3."
+}
+
+test "the match goes on when the browser can't save it" {
+  tab = open_tab("/")
+  tab.set_storage_full(true)
+  pole(tab, "alba", "a3")
+  wait(3s)
+  expect chronicle(tab).size == 2
 }

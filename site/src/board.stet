@@ -5,7 +5,7 @@ import ./layout { Point }
 import ./scene { Scene }
 import ./scenery { Backdrop, Bridge }
 
-pub view Board(scene: Scene) {
+pub view Board(scene: Scene, children: view()) {
   <div class="board">
     <svg viewBox="0 0 {layout.width} {layout.height}" role="img" aria-label="The canal">
       <Backdrop/>
@@ -34,6 +34,7 @@ pub view Board(scene: Scene) {
       }
       <Bridge/>
     </svg>
+    children()
   </div>
 }
 

@@ -1,0 +1,76 @@
+// The match that's being played, and the computer's part in it.
+import storage
+import worker
+import ./opponent { Level }
+import ./position { Move }
+import ./record { Record, Turn }
+import ./scene { Scene, scenes_of }
+
+// This is a little longer than a piece takes to slide, in board.css.
+const scene_time = 450ms
+const thinking_time = 400ms
+
+live saved = storage.slot("match", Record {})
+live latest = @saved.value
+
+// The page lags behind the latest record while a move plays out. All that it shows comes from
+// these two, so the score never runs ahead of the picture.
+pub var record = @latest
+pub var scene = Scene(@latest.replay().position)
+
+live replay = @record.replay()
+pub live turns = @replay.turns
+pub live position = @replay.position
+pub live is_settled = @record == @latest
+live is_awaiting_move = @is_settled and @position.winner() is none
+pub live is_human_turn = @is_awaiting_move and @record.is_human(@position.turn)
+
+// Makes a person's move. A second click, or one that comes too late, does nothing.
+pub fn play(move: Move) {
+  if @is_human_turn { add_move(move) }
+}
+
+fn add_move(move: Move) {
+  if not @position.allows(move) { return }
+  seen = copy @record
+
+  // Another tab may have moved first.
+  @saved.change(it => if it == seen { it = seen.with_move(move) })
+}
+
+task catch_up {
+  restart on @latest
+
+  target = copy @latest
+  replayed = target.replay()
+  if replayed.turns.last() is some(turn) and @record.with_move(turn.move) == target {
+    await play_out(turn)
+  }
+
+  @record = target
+  @scene = Scene(replayed.position)
+}
+
+fn play_out(turn: Turn) {
+  for next in scenes_of(turn.before, turn.move) {
+    @scene = next
+    await sleep(scene_time)
+  }
+}
+
+task reply {
+  run while @is_awaiting_move and not @is_human_turn
+  restart on @record
+
+  :computer(level, _) = copy @record.rival else return
+  await sleep(thinking_time)
+  if await think(level) is some(move) { add_move(move) }
+}
+
+// The search runs in a worker, so that the page doesn't freeze. If that can't be loaded, as when
+// the network has gone, a short freeze is better than a match that never goes on.
+pub fn think(level: Level) -> Move? {
+  (asked, seed) = (copy @position, Int(@record.seed) + @turns.size)
+  answer = await worker.run(() => opponent.choose(asked, level, seed))
+  answer else opponent.choose(asked, level, seed)
+}

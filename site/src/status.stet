@@ -1,0 +1,57 @@
+// Whose turn it is, the score, and what has happened so far.
+import ./cast { House }
+import ./figures { Emblem }
+import ./game
+import ./position { guests_to_win }
+import ./story
+
+pub view Scoreboard() {
+  <div class="scoreboard">
+    for house in House.all {
+      is_to_move = game.position.winner() is none and game.position.turn == house
+      <div class="player {house.name}" class.to-move={is_to_move}>
+        <svg viewBox="-12 -12 24 24" aria-hidden="true"><Emblem house={house}/></svg>
+        <div><strong>{house.title}</strong><small>{player_of(house)}</small></div>
+        <span class="score">"{game.position.fleet.score(house)} of {guests_to_win}"</span>
+      </div>
+    }
+  </div>
+}
+
+fn player_of(house: House) -> Text {
+  match game.record.rival {
+    :computer(level, played) => if played == house { "The {level.title}" } else { "You" }
+    :friend => if house == :sun { "First player" } else { "Second player" }
+  }
+}
+
+pub live announcement = announce()
+
+fn announce() -> Text {
+  winner = game.position.winner()
+  house = winner else game.position.turn
+  match (game.record.rival, winner is not none) {
+    (:friend, true) => "{house.title} wins!"
+    (:friend, false) => "{house.title} to move"
+    (_, true) => if game.record.is_human(house) { "You win!" } else { "{player_of(house)} wins" }
+    (_, false) => if game.record.is_human(house) {
+      "Your move"
+    } else {
+      "{player_of(house)} is thinking…"
+    }
+  }
+}
+
+pub view Chronicle() {
+  <section class="chronicle" aria-label="The night so far">
+    <h2>"The night so far"</h2>
+    if game.turns.is_empty() { <p>"The lanterns are lit, and nobody has moved."</p> }
+
+    // The newest turn is at the top, where it's seen without scrolling.
+    <ol reversed aria-live="polite">
+      for at, turn in reverse game.turns key at {
+        <li class={turn.before.turn.name}>{story.tell(turn.before, turn.move)}</li>
+      }
+    </ol>
+  </section>
+}

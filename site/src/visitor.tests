@@ -1,0 +1,32 @@
+// Steps and questions that the page tests share.
+import json
+import test_tabs { BrowserTab, css, open_blank_tab, wait }
+import ./record { Record }
+
+// Opens the page with this match saved in the browser.
+pub fn open_match(record: Record) -> BrowserTab {
+  tab = open_blank_tab()
+  tab.visit("/")
+  tab.store(:local, "match", json.encode(record))
+  tab.reload()
+  tab
+}
+
+pub fn pick(tab: BrowserTab, guest: Str) { tab.click(css("#guest-{guest}")) }
+
+// Poles a guest, and waits for that to play out.
+pub fn pole(tab: BrowserTab, guest: Str, square: Str) {
+  pick(tab, guest)
+  tab.click("Pole to {square}")
+  wait(1s)
+}
+
+pub fn status(tab: BrowserTab) -> Text { tab.texts(css("h2[role=status]")).join("") }
+pub fn chronicle(tab: BrowserTab) -> List<Text> { tab.texts(css(".chronicle li")) }
+pub fn scores(tab: BrowserTab) -> List<Text> { tab.texts(css(".score")) }
+
+// Where a guest or a mask is drawn, as in "translate: 82px 759px".
+pub fn drawn_at(tab: BrowserTab, piece: Str) -> Text {
+  style = tab.attribute(css("[data-guest={piece}], [data-mask={piece}]"), "style") else ""
+  style.replace("translate:", "").replace(";", "").trim()
+}
