@@ -19,12 +19,12 @@ fn poles(position: Position) -> List<Move> {
   found
 }
 
-// Every chain of up to `longest` trades, with the shortest first.
-pub fn chains(position: Position, longest: Int = max_trades) -> List<List<Guest>> {
+// Every chain of trades, with the shortest first.
+pub fn chains(position: Position) -> List<List<Guest>> {
   var growing: List<List<Guest>> =
     Guest.all.filter(guest => position.may_offer(guest)).map(guest => [guest])
   var found = List<List<Guest>>()
-  for _ in 0..longest {
+  for _ in 0..max_trades {
     growing = growing.flat_map(chain => extensions(position, chain))
     found.extend(growing)
   }
