@@ -1,20 +1,20 @@
 // The picture of the canal, with everyone in their places.
 import ./cast { Guest, Mask }
 import ./figures { Disguise, Gondola, Passenger, StrokeToken }
-import ./layout { Point }
-import ./scene { Scene }
+import ./game
+import ./hand
+import ./layout
+import ./marks { Bow, Halo, Ribbon, TradeNumbers, Wake }
 import ./scenery { Backdrop, Bridge }
+import ./targets { Targets }
 
-pub view Board(scene: Scene, children: view()) {
+pub view Board() {
   <div class="board">
     <svg viewBox="0 0 {layout.width} {layout.height}" role="img" aria-label="The canal">
       <Backdrop/>
+      if game.is_settled { <MarksOnWater/> }
       for guest in Guest.all {
-        <Piece
-          at={scene.point_of(guest)}
-          is_indoors={scene.is_indoors(guest)}
-          data-guest={guest.name}
-        >
+        <Piece guest={guest} data-guest={guest.name}>
           <Passenger guest={guest}/>
           <g class="afloat"><Gondola guest={guest}/></g>
         </Piece>
@@ -22,22 +22,43 @@ pub view Board(scene: Scene, children: view()) {
 
       // Masks are pieces of their own, so that one is seen to fly from face to face.
       for mask in Mask.all {
-        wearer = scene.wardrobe.wearer_of(mask)
-        <Piece
-          at={scene.point_of(wearer)}
-          is_indoors={scene.is_indoors(wearer)}
-          data-mask={mask.name}
-        >
+        <Piece guest={hand.scene.wardrobe.wearer_of(mask)} data-mask={mask.name}>
           <Disguise mask={mask}/>
           <g class="afloat"><StrokeToken mask={mask}/></g>
         </Piece>
       }
       <Bridge/>
+      if game.is_settled {
+        for guest in game.position.tied { <Bow at={hand.scene.point_of(guest)}/> }
+      }
+      if hand.is_planning { <TradeNumbers scene={hand.scene} chain={hand.chain}/> }
     </svg>
-    children()
+    <Targets/>
   </div>
 }
 
-view Piece(at: Point, is_indoors: Bool, children: view(), ...g) {
-  <g class="piece" class.indoors={is_indoors} style.translate="{at.x}px {at.y}px" ...>children()</g>
+view MarksOnWater() {
+  if game.turns.last() is some(turn) { <Wake turn={turn}/> }
+  <g class={game.position.turn.name}>
+    for guest in Guest.all {
+      if hand.is_commanded(guest) and not game.position.fleet.has_landed(guest) {
+        <Halo at={hand.scene.point_of(guest)}/>
+      }
+    }
+  </g>
+  <Ribbon scene={hand.scene} chain={game.position.tied} is_tied={true}/>
+  if hand.is_planning { <Ribbon scene={hand.scene} chain={hand.chain}/> }
+}
+
+// Something that's drawn wherever this guest is.
+view Piece(guest: Guest, children: view(), ...g) {
+  at = hand.scene.point_of(guest)
+  <g
+    class="piece"
+    class.indoors={hand.scene.is_indoors(guest)}
+    style.translate="{at.x}px {at.y}px"
+    ...
+  >
+    children()
+  </g>
 }

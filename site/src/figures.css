@@ -16,3 +16,5 @@
 .token path { fill: none; stroke: var(--deep); stroke-width: 2; stroke-linecap: round; stroke-linejoin: round }
 
 .emblem { fill: var(--bright) }
+
+.portrait { flex: none; width: var(--portrait-size, 3rem); border-radius: 25%; background: #0f3f52 }

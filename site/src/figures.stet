@@ -120,3 +120,11 @@ pub view Emblem(house: House) {
     }
   </g>
 }
+
+// A guest in a mask, as a small picture to stand beside some words.
+pub view Portrait(guest: Guest, mask: Mask) {
+  <svg class="portrait" viewBox="-40 -50 80 80" aria-hidden="true">
+    <Passenger guest={guest}/>
+    <Disguise mask={mask}/>
+  </svg>
+}

@@ -27,11 +27,14 @@ pub live is_human_turn = @is_awaiting_move and @record.is_human(@position.turn)
 
 // Makes a person's move. A second click, or one that comes too late, does nothing.
 pub fn play(move: Move) {
-  if @is_human_turn { add_move(move) }
+  if not @is_human_turn or not @position.allows(move) { return }
+
+  // The person has already watched these masks fly, while planning the trade.
+  if move is :trade(chain) { @scene = @scene.traded(chain) }
+  add_move(move)
 }
 
 fn add_move(move: Move) {
-  if not @position.allows(move) { return }
   seen = copy @record
 
   // Another tab may have moved first.
@@ -52,7 +55,9 @@ task catch_up {
 }
 
 fn play_out(turn: Turn) {
-  for next in scenes_of(turn.before, turn.move) {
+  scenes = scenes_of(turn.before, turn.move)
+  already_shown = scenes.find(@scene).map(at => at + 1) else 0
+  for next in scenes[already_shown..] {
     @scene = next
     await sleep(scene_time)
   }

@@ -1,16 +1,19 @@
-// What a person has picked up and is about to do.
+// What a person has picked up, and the trade that they're planning.
 import ./canal { Square }
 import ./cast { Guest }
 import ./game
+import ./planner
+import ./scene { Scene }
 
-pub var chain = List<Guest>()
+// One guest is a selection, and more are a trade that hasn't been made yet.
+var picked = List<Guest>()
+
+pub live chain: List<Guest> = if game.is_human_turn { @picked } else { [] }
 pub live selected = @chain.first()
+pub live is_planning = @chain.size >= 2 and game.position.allows(:trade(@chain))
 
-pub live destinations: List<Square> = if @selected is some(guest) {
-  game.position.destinations(guest)
-} else {
-  []
-}
+// While a trade is being planned, the board shows the masks where it would leave them.
+pub live scene = if @is_planning { Scene(game.position).traded(@chain) } else { game.scene }
 
 // A choice belongs to one turn of one match.
 task start_afresh {
@@ -19,20 +22,36 @@ task start_afresh {
   clear()
 }
 
-pub fn clear() { @chain = [] }
+pub fn clear() { @picked = [] }
+pub fn pick(chain: [Guest]) { @picked = chain }
 
 pub fn is_commanded(guest: Guest) -> Bool {
-  position = game.position
-  game.is_human_turn
-    and position.commander_of(guest) == position.turn
-    and not position.fleet.has_landed(guest)
+  game.is_human_turn and game.position.commander_of(guest) == game.position.turn
 }
 
+// The chain that would bring the selected mask to `guest`. It goes on from the plan so far if it
+// can, and otherwise starts again.
+pub fn route_to(guest: Guest) -> List<Guest>? {
+  first = try @selected
+  if @chain.has(guest) { return none }
+  planner.route(game.position, @chain, guest) else planner.route(game.position, [first], guest)
+}
+
+// A click on a guest. One of your own is selected and not traded with, unless a trade is already
+// being planned, since a change of mind is the likelier reason for that click.
 pub fn touch(guest: Guest) {
-  @chain = if is_commanded(guest) and @selected != guest { [guest] } else { [] }
+  if @chain.find(guest) is some(at) {
+    @picked = @chain[..if at == @chain.size - 1 { at } else { at + 1 }]
+  } else if is_commanded(guest) and not @is_planning {
+    @picked = [guest]
+  } else {
+    @picked = route_to(guest) else [guest]
+  }
 }
 
 pub fn pole_to(square: Square) {
   guest = @selected else return
   game.play(:pole(guest, square))
 }
+
+pub fn make_trade() { game.play(:trade(@chain)) }

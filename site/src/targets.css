@@ -37,3 +37,54 @@
 
 .destination:hover span { scale: 1.15 }
 .gift { --bright: #ff6b6b; --deep: #7a1020; --light: white }
+
+.threat {
+  position: absolute;
+  width: 4.5cqw;
+  aspect-ratio: 1;
+  border: 2px dashed var(--bright);
+  border-radius: 50%;
+  translate: -50% -50%;
+  pointer-events: none;
+}
+
+.trade-badge {
+  position: absolute;
+  z-index: 1;
+  display: flex;
+  align-items: center;
+  justify-content: center;
+  gap: 0;
+  width: auto;
+  min-width: max(24px, 4.6cqw);
+  height: max(24px, 4.6cqw);
+  min-height: 0;
+  padding: 0 0.7cqw;
+  border-radius: 99px;
+  background: var(--ribbon);
+  box-shadow: 0 1px 6px rgb(0 0 0 / 0.6);
+  color: #4a0f26;
+  font-size: max(11px, 2.2cqw);
+  font-weight: 700;
+  translate: -50% -50%;
+  cursor: pointer;
+  transition: scale 0.15s;
+}
+
+.trade-badge:hover { scale: 1.15 }
+
+.confirm-trade {
+  position: absolute;
+  z-index: 2;
+  top: 11%;
+  left: 50%;
+  display: flex;
+  gap: 0.5rem;
+  padding: 0.5rem;
+  border: 2px solid var(--ribbon);
+  border-radius: 14px;
+  background: var(--panel);
+  box-shadow: 0 8px 30px rgb(0 0 0 / 0.6);
+  translate: -50% -50%;
+  white-space: nowrap;
+}

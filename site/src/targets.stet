@@ -1,4 +1,5 @@
 // The buttons that lie over the picture. They're HTML, so they come with the keyboard and labels.
+import icons { Icon }
 import ./canal { Square }
 import ./cast { Guest }
 import ./game
@@ -13,11 +14,31 @@ pub view Targets() {
       <GuestButton guest={guest}/>
 
       // These come straight after their guest, so that Tab reaches them next.
-      if hand.selected == guest {
-        for square in hand.destinations key square { <Destination guest={guest} square={square}/> }
-      }
+      if hand.selected == guest { <Choices guest={guest}/> }
     }
   </div>
+}
+
+view Choices(guest: Guest) {
+  if hand.is_planning {
+    <div class="confirm-trade">
+      <button id="make-trade" class="primary" on.click={hand.make_trade()}>
+        if hand.chain.size == 2 { "Make the trade" } else { "Make {hand.chain.size - 1} trades" }
+      </button>
+      <button on.click={hand.clear()}>"Cancel"</button>
+    </div>
+  } else {
+    for square in game.position.destinations(guest) key square {
+      if hand.is_commanded(guest) {
+        <Destination guest={guest} square={square}/>
+      } else {
+        <Threat square={square}/>
+      }
+    }
+  }
+  for other in Guest.all {
+    if hand.route_to(other) is some(chain) { <TradeBadge guest={other} chain={chain}/> }
+  }
 }
 
 view GuestButton(guest: Guest) {
@@ -55,6 +76,37 @@ view Destination(guest: Guest, square: Square) {
   >
     <span>{caption}</span>
   </Target>
+}
+
+// Where the rival could pole a gondola.
+view Threat(square: Square) {
+  at = layout.middle_of(square)
+
+  <span
+    class="threat {game.position.turn.rival().name}"
+    style.left="{percent(at.x, layout.width)}%"
+    style.top="{percent(at.y, layout.height)}%"
+  ></span>
+}
+
+view TradeBadge(guest: Guest, chain: [Guest]) {
+  at = layout.middle_of(game.position.square_of(guest))
+  trades = chain.size - 1
+
+  <button
+    type="button"
+    class="plain trade-badge"
+    style.left="{percent(at.x + 38, layout.width)}%"
+    style.top="{percent(at.y - 29, layout.height)}%"
+    aria-label="Pass the mask to {guest.title}, in {trades.with_noun("trade", "trades")}"
+    on.click={
+      hand.pick(chain)
+      Window.focus("make-trade")
+    }
+  >
+    <Icon name={icons.arrow_left_right}/>
+    if trades > 1 { "{trades}" }
+  </button>
 }
 
 // A button the size of a square.

@@ -1,0 +1,122 @@
+// The panel that explains what can be done now, and what a planned trade would do.
+import ./canal
+import ./cast { Guest }
+import ./figures { Portrait }
+import ./game
+import ./hand
+import ./legend { Legend, Strokes, stroke_words }
+import ./planner
+import ./story
+
+pub view Advice() {
+  if hand.is_planning {
+    <TradePlan/>
+  } else if hand.selected is some(guest) {
+    <GuestCard guest={guest}/>
+  } else if game.is_human_turn {
+    <Prompt/>
+  }
+  if game.is_human_turn { <Ideas/> }
+  if hand.selected is none { <Masks/> }
+}
+
+view Masks() {
+  <section class="masks" aria-label="How the masks move">
+    <h2>"How the masks move"</h2>
+    <Legend house={if game.record.is_human(:sun) { :sun } else { :moon }}/>
+  </section>
+}
+
+view Prompt() {
+  <div class="note">
+    if game.position.allows(:wait) {
+      <p>"You can neither pole nor trade."</p>
+      <button class="primary" on.click={game.play(:wait)}>"Wait a turn"</button>
+    } else if game.position.has_just_traded {
+      <p>"You traded last turn, so this time you have to pole."</p>
+    } else {
+      <p>
+        "Pick anyone in a {game.position.turn.title} mask, to pole their gondola or trade their mask."
+      </p>
+    }
+  </div>
+}
+
+view GuestCard(guest: Guest) {
+  mask = game.position.mask_of(guest)
+
+  <div class="note guest-card">
+    <div class="person">
+      <Portrait guest={guest} mask={mask}/>
+      <div>
+        <strong>"{guest.title}, in the {mask.title()}"</strong>
+        <small>
+          "Obeys " <b class={mask.house.name}>{mask.house.title}</b> ", scores for "
+          <b class={guest.house.name}>{guest.house.title}</b>
+        </small>
+      </div>
+    </div>
+    <div class="person"><Strokes mask={mask}/><small>{stroke_words(mask.figure)}</small></div>
+    <p>{options_for(guest)}</p>
+  </div>
+}
+
+fn options_for(guest: Guest) -> Text {
+  if not hand.is_commanded(guest) { return "Your rival moves this gondola." }
+  "{poling_note(guest)} {trading_note(guest)}"
+}
+
+fn poling_note(guest: Guest) -> Text {
+  square = game.position.square_of(guest)
+  guard = canal.guard_of(square.lane)
+  if not game.position.destinations(guest).is_empty() { return "Pick a lit square to pole there." }
+  if square.row != canal.gate_row { return "This gondola is hemmed in." }
+  if guard == game.position.turn { return "The far side of the arch is blocked." }
+  "This guard admits only {guard.title} masks."
+}
+
+fn trading_note(guest: Guest) -> Str {
+  if game.position.has_just_traded { return "You can't trade two turns running." }
+  if game.position.tied.has(guest) { return "This mask was just traded, and is tied for a turn." }
+  if Guest.all.all(other => hand.route_to(other) is none) { return "Nobody near is free to trade." }
+  "Pick a pink badge to plan a trade."
+}
+
+view TradePlan() {
+  <div class="note plan">
+    <h3>"If you trade"</h3>
+    <ul>
+      for guest in hand.chain {
+        mask = hand.scene.wardrobe.mask_of(guest)
+        <li class="person">
+          <Portrait guest={guest} mask={mask}/>
+          <span>"{guest.title} gets the " <b class={mask.house.name}>{mask.title()}</b></span>
+        </li>
+      }
+    </ul>
+    effects = story.effects(game.position, :trade(hand.chain))
+    if not effects.is_empty() {
+      <p>{effects.map(effect => effect.sentence()).join(" ")}</p>
+    }
+  </div>
+}
+
+view Ideas() {
+  live ideas = planner.ideas(game.position)
+
+  if @ideas.is_empty() { return }
+  <section class="ideas" aria-label="Trades to consider">
+    <h2>"Trades to consider"</h2>
+    for idea in @ideas[..min(@ideas.size, 3)] key idea.goal {
+      <button
+        class="plain"
+        aria-pressed={hand.chain == idea.chain}
+        on.click={hand.pick(idea.chain)}
+      >
+        <strong>{idea.title()}</strong>
+        " "
+        <small>{story.chain_title(idea.chain)}</small>
+      </button>
+    }
+  </section>
+}

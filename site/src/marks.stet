@@ -1,0 +1,49 @@
+// What's drawn on the water to explain the last turn, and the trade that's being planned.
+import ./cast { Guest }
+import ./layout { Point }
+import ./record { Turn }
+import ./scene { Scene }
+
+pub view Wake(turn: Turn) {
+  :pole(guest, to) = turn.move else return
+  (start, end) = (layout.middle_of(turn.before.square_of(guest)), layout.middle_of(to))
+
+  <g class="wake {turn.before.turn.name}">
+    <ellipse cx={start.x} cy={start.y + 20} rx="24" ry="9"/>
+    <path d="M{start.x} {start.y + 20}L{end.x} {end.y + 20}"/>
+  </g>
+}
+
+// A ribbon that runs from guest to guest along a chain.
+pub view Ribbon(scene: Scene, chain: [Guest], is_tied: Bool = false) {
+  for at in 1..chain.size {
+    (start, end) = (scene.point_of(chain[at - 1]), scene.point_of(chain[at]))
+    <line class="ribbon" class.tied={is_tied} x1={start.x} y1={start.y} x2={end.x} y2={end.y}/>
+  }
+}
+
+// Each trade of a chain is numbered, halfway between its two guests.
+pub view TradeNumbers(scene: Scene, chain: [Guest]) {
+  for at in 1..chain.size {
+    (start, end) = (scene.point_of(chain[at - 1]), scene.point_of(chain[at]))
+    middle = Point { x: (start.x + end.x) / 2, y: (start.y + end.y) / 2 }
+    <g class="trade-number" transform="translate({middle.x} {middle.y})">
+      <circle r="12"/>
+      <text y="5">"{at}"</text>
+    </g>
+  }
+}
+
+// A bow marks a guest who has just traded, and so can't in this turn.
+pub view Bow(at: Point) {
+  <path
+    class="bow"
+    d="M0 0Q-11-10-11-1Q-11 7 0 0Q11-10 11-1Q11 7 0 0L-6 12M0 0L6 12"
+    transform="translate({at.x + 31} {at.y - 30})"
+  />
+}
+
+// The pool of light under a gondola that can be picked.
+pub view Halo(at: Point) {
+  <ellipse class="halo" cx={at.x} cy={at.y + 34} rx="54" ry="14"/>
+}

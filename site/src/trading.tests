@@ -1,0 +1,87 @@
+// Planning and making trades on the page.
+import test_tabs { css, open_tab, wait }
+import ./record { Record }
+import ./visitor { chronicle, drawn_at, open_match, pick, pole, status }
+
+with test_tabs
+
+test "a chain is planned, shown, and only made once it's confirmed" {
+  tab = open_match(Record { rival: :friend })
+  pick(tab, "bruno")
+  tab.click("Pass the mask to Orso, in 2 trades")
+  expect tab.texts(css(".plan li"))
+    == ["Bruno gets the Sun Jester", "Chiara gets the Moon Heron", "Orso gets the Sun Fox"]
+  expect tab.texts(css(".plan p")) == ["Chiara now obeys Moon. Orso now obeys Sun."]
+  expect drawn_at(tab, "sun_fox") == drawn_at(tab, "orso") and tab.count(css(".ribbon")) == 2
+  expect chronicle(tab).is_empty() and tab.is_focused("Make 2 trades")
+
+  tab.click("Make 2 trades")
+  wait(2s)
+  expect status(tab) == "Moon to move" and tab.count(css(".bow")) == 3
+  expect drawn_at(tab, "sun_fox") == drawn_at(tab, "orso")
+  expect drawn_at(tab, "moon_heron") == drawn_at(tab, "chiara")
+  expect drawn_at(tab, "sun_jester") == drawn_at(tab, "bruno")
+}
+
+test "canceling a plan puts the masks back" {
+  tab = open_tab("/")
+  pick(tab, "dario")
+  pick(tab, "orso")
+  expect drawn_at(tab, "sun_heron") == drawn_at(tab, "orso")
+  tab.click("Cancel")
+  expect drawn_at(tab, "sun_heron") == drawn_at(tab, "dario") and chronicle(tab).is_empty()
+}
+
+test "a plan grows by clicking more guests, and shrinks by clicking those in it" {
+  tab = open_tab("/")
+  for guest in ["dario", "orso", "chiara", "bruno"] { pick(tab, guest) }
+  expect tab.is_visible("Make 3 trades") and tab.texts(css(".trade-number")) == ["1", "2", "3"]
+  pick(tab, "bruno")
+  expect tab.is_visible("Make 2 trades")
+  pick(tab, "orso")
+  expect tab.is_visible("Make the trade")
+  pick(tab, "dario")
+  expect tab.texts(css(".destination")) == ["a3", "c3", "e3"]
+}
+
+test "clicking another of your own guests selects her, and doesn't trade" {
+  tab = open_tab("/")
+  pick(tab, "dario")
+  pick(tab, "chiara")
+  expect tab.texts(css(".guest-card strong")) == ["Chiara, in the Sun Jester"]
+}
+
+test "a rival's guest can be looked at, with the squares that he could reach" {
+  tab = open_tab("/")
+  pick(tab, "marco")
+  expect tab.count(css(".threat")) == 3 and tab.count(css(".trade-badge")) == 0
+  expect tab.texts(css(".guest-card p")) == ["Your rival moves this gondola."]
+}
+
+test "the page says why a trade isn't allowed" {
+  tab = open_match(Record { rival: :friend, moves: [:trade([:dario, :orso])] })
+  pick(tab, "dario")
+  expect tab.has_text(css(".guest-card"), "Obeys Moon, scores for Sun")
+  expect tab.has_text(css(".guest-card"), "tied for a turn") and tab.count(css(".trade-badge")) == 0
+  pole(tab, "livia", "f2")
+  expect tab.is_visible("You traded last turn, so this time you have to pole.")
+  pick(tab, "bruno")
+  expect tab.count(css(".trade-badge")) == 0 and tab.count(css(".ideas")) == 0
+}
+
+test "a suggested trade becomes the plan" {
+  tab = open_tab("/")
+  expect tab.texts(css(".ideas strong"))
+    == ["Take command of Marco", "Take command of Orso", "Take command of Livia"]
+  tab.click(css(".ideas button", text: "Take command of Marco Chiara → Nives → Marco"))
+  expect tab.texts(css(".plan li")).last() == "Marco gets the Sun Jester"
+}
+
+test "a plan is dropped when another tab moves" {
+  (one, other) = (open_match(Record { rival: :friend }), open_tab("/"))
+  pick(one, "dario")
+  pick(one, "orso")
+  expect one.is_visible("Make the trade")
+  pole(other, "dario", "c3")
+  expect not one.is_visible("Make the trade") and status(one) == "Moon to move"
+}
