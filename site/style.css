@@ -25,5 +25,7 @@ body {
   *, *::before, *::after { animation: none !important; transition: none !important }
 }
 
+dialog { border: 1px solid var(--edge); background: var(--panel); color: var(--ivory) }
+
 h1, h2, h3 { font-family: var(--font-heading) }
 section > h2 { color: var(--faded); font-size: 0.8rem; letter-spacing: 0.12em; text-transform: uppercase }

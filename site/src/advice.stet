@@ -9,6 +9,9 @@ import ./planner
 import ./story
 
 pub view Advice() {
+  if hand.hint is some(move) and game.is_human_turn {
+    <p class="hint" role="status">"Hint: {story.headline(game.position, move)}"</p>
+  }
   if hand.is_planning {
     <TradePlan/>
   } else if hand.selected is some(guest) {

@@ -14,12 +14,13 @@ main {
 header { grid-area: header; display: grid; gap: 0.6rem }
 .stage { grid-area: stage }
 .turn { grid-area: turn; display: flex; flex-direction: column; gap: 0.75rem; min-height: 0 }
-.past { grid-area: past; display: grid; min-height: 0; max-height: 20rem }
+.past { grid-area: past; display: flex; flex-direction: column; gap: 1rem; min-height: 0; max-height: 26rem }
 
 h1 { color: var(--ivory); font-size: 1.5rem; line-height: 1.05; text-align: center }
 h1 em { color: #ffc53d; font-weight: 400 }
 header > p { display: none; color: var(--faded); font: italic 1rem/1.35 var(--font-heading) }
-.turn > h2 { color: var(--ivory); font-size: 1.5rem; letter-spacing: 0; text-transform: none }
+.headline { display: flex; align-items: center; justify-content: space-between; gap: 0.5rem; min-height: 2.6rem }
+.headline h2 { color: var(--ivory); font-size: 1.25rem; line-height: 1 }
 
 /* With more room, the board fills the window's height and the rest goes beside it. */
 @media (min-width: 760px) and (orientation: landscape) {

@@ -1,6 +1,7 @@
 // Masks Between Gondolas. This file lays out the page.
 import ./advice { Advice }
 import ./board { Board }
+import ./controls { Dialogs, MainMenu, TurnTools }
 import ./status { Chronicle, Scoreboard }
 
 view Page() {
@@ -12,9 +13,13 @@ view Page() {
     </header>
     <div class="stage"><Board/></div>
     <div class="turn">
-      <h2 role="status">{status.announcement}</h2>
+      <div class="headline">
+        <h2 role="status">{status.announcement}</h2>
+        <TurnTools/>
+      </div>
       <Advice/>
     </div>
-    <div class="past"><Chronicle/></div>
+    <div class="past"><MainMenu/><Chronicle/></div>
+    <Dialogs/>
   </main>
 }

@@ -1,6 +1,7 @@
 // The picture of the canal, with everyone in their places.
 import ./cast { Guest, Mask }
 import ./figures { Disguise, Gondola, Passenger, StrokeToken }
+import ./finale { Finale }
 import ./game
 import ./hand
 import ./layout
@@ -34,6 +35,7 @@ pub view Board() {
       if hand.is_planning { <TradeNumbers scene={hand.scene} chain={hand.chain}/> }
     </svg>
     <Targets/>
+    if game.position.winner() is some(winner) { <Finale winner={winner}/> }
   </div>
 }
 

@@ -3,8 +3,9 @@ import storage
 import worker
 import ./opponent { Level }
 import ./position { Move }
-import ./record { Record, Turn }
+import ./record { Record, Rival, Turn }
 import ./scene { Scene, scenes_of }
+import ./setup { deals }
 
 // This is a little longer than a piece takes to slide, in board.css.
 const scene_time = 450ms
@@ -32,6 +33,17 @@ pub fn play(move: Move) {
   // The person has already watched these masks fly, while planning the trade.
   if move is :trade(chain) { @scene = @scene.traded(chain) }
   add_move(move)
+}
+
+pub fn start(rival: Rival) {
+  deal = Random.below(deals)
+  @saved.set(Record { start: :deal(deal), rival, seed: u32(Random.below(1_000_000)) })
+}
+
+pub live can_take_back = @latest.taken_back() is not none
+
+pub fn take_back() {
+  if @latest.taken_back() is some(earlier) { @saved.set(earlier) }
 }
 
 fn add_move(move: Move) {

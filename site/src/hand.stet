@@ -3,10 +3,12 @@ import ./canal { Square }
 import ./cast { Guest }
 import ./game
 import ./planner
+import ./position { Move }
 import ./scene { Scene }
 
 // One guest is a selection, and more are a trade that hasn't been made yet.
 var picked = List<Guest>()
+pub var hint: Move? = none
 
 pub live chain: List<Guest> = if game.is_human_turn { @picked } else { [] }
 pub live selected = @chain.first()
@@ -19,7 +21,23 @@ pub live scene = if @is_planning { Scene(game.position).traded(@chain) } else { 
 task start_afresh {
   restart on game.record, game.is_settled
 
+  ask_for_hint.stop()
+  @hint = none
   clear()
+}
+
+// A hint is picked up and pointed out, but it's left to the person to make the move.
+pub action ask_for_hint() {
+  skip if running
+
+  if not game.is_human_turn { return }
+  move = await game.think(:doge) else return
+  @hint = move
+  @picked = match move {
+    :pole(guest, _) => [guest]
+    :trade(chain) => chain
+    :wait => []
+  }
 }
 
 pub fn clear() { @picked = [] }

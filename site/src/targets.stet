@@ -6,6 +6,7 @@ import ./game
 import ./hand
 import ./layout { Point }
 import ./opponent { hands_over }
+import ./position { Move }
 
 pub view Targets() {
   <div class="targets {game.position.turn.name}" role="group" aria-label="Gondolas" tabindex="-1">
@@ -69,6 +70,7 @@ view Destination(guest: Guest, square: Square) {
     at={layout.middle_of(square)}
     class="destination"
     class.gift={is_gift}
+    class.hinted={hand.hint == Move.pole(guest, square)}
     aria-label={
       if square.is_ball() { "Land at {square.title()}: {caption}" } else { "Pole to {caption}" }
     }

@@ -1,0 +1,99 @@
+// Starting, undoing and finishing a match.
+import test_tabs { css, open_tab, wait }
+import ./cast { Guest }
+import ./position { Move }
+import ./record { Record }
+import ./setup { square_named }
+import ./visitor { chronicle, drawn_at, open_match, pick, pole, scores, status }
+
+with test_tabs
+
+test "as Moon, you wait for the computer's first move" {
+  tab = open_tab("/")
+  tab.click("New match")
+  tab.click("The Courtier")
+  tab.click("Moon")
+  tab.click("Deal the masks")
+  expect status(tab) == "The Courtier is thinking…"
+  expect tab.texts(css(".player small")) == ["The Courtier", "You"]
+  wait(4s)
+  expect status(tab) == "Your move" and chronicle(tab).size == 1 and tab.is_disabled("Undo")
+}
+
+test "canceling the dialog keeps the match" {
+  tab = open_match(Record { rival: :friend })
+  pole(tab, "alba", "a3")
+  tab.click("New match")
+  expect tab.is_checked("A friend")
+  tab.click("The Doge")
+  tab.click("Cancel")
+  expect status(tab) == "Moon to move" and chronicle(tab).size == 1
+}
+
+test "a new match that starts while the computer thinks doesn't get its move" {
+  tab = open_tab("/")
+  pick(tab, "alba")
+  tab.click("Pole to a3")
+  wait(600ms)
+  tab.click("New match")
+  tab.click("Deal the masks")
+  wait(5s)
+  expect status(tab) == "Your move" and chronicle(tab).is_empty()
+}
+
+test "Undo goes back to before your move, whenever it's pressed" {
+  tab = open_tab("/")
+  pick(tab, "alba")
+  tab.click("Pole to a3")
+  wait(each(100ms, 600ms, 1s, 4s))
+  tab.click("Undo")
+  wait(5s)
+  expect status(tab) == "Your move" and chronicle(tab).is_empty() and tab.is_disabled("Undo")
+  expect drawn_at(tab, "alba") == "82px 759px"
+}
+
+fn stroke(guest: Guest, to: Str) -> Move { :pole(guest, square_named(to)) }
+
+// Bruno and Marco have landed. Dario is a stroke from the ball, and Sun is to move.
+fn match_point() -> Record {
+  Record {
+    rival: :friend,
+    moves: [
+      stroke(:bruno, "d4"),
+      stroke(:marco, "c4"),
+      stroke(:bruno, "f7"),
+      stroke(:marco, "a7"),
+      stroke(:dario, "e3"),
+      stroke(:livia, "f2"),
+      stroke(:dario, "e4"),
+      stroke(:livia, "f3"),
+      stroke(:dario, "e6"),
+      stroke(:livia, "f4"),
+    ],
+  }
+}
+
+test "landing a second guest wins, and ends the match" {
+  tab = open_match(match_point())
+  expect scores(tab) == ["1 of 2", "1 of 2"]
+  expect drawn_at(tab, "bruno") == "112px 86px" and drawn_at(tab, "marco") == "612px 86px"
+  pick(tab, "dario")
+  tab.click("Land at e7: Sun scores")
+  wait(2s)
+  expect status(tab) == "Sun wins!" and scores(tab) == ["2 of 2", "1 of 2"]
+  expect tab.is_visible("Bruno and Dario open the ball for Sun.") and tab.is_disabled("Hint")
+  expect drawn_at(tab, "dario") == "224px 86px" and tab.count(css(".commanded")) == 0
+
+  tab.click("Play again")
+  expect status(tab) == "Sun to move" and scores(tab) == ["0 of 2", "0 of 2"]
+}
+
+test "a hint points out the winning move, but doesn't make it" {
+  tab = open_match(match_point())
+  tab.click("Hint")
+  wait(1s)
+  expect tab.is_visible("Hint: Sun poles Dario to the ball.") and tab.count(css(".hinted")) == 1
+  expect scores(tab) == ["1 of 2", "1 of 2"]
+  tab.click("Undo")
+  expect tab.count(css(".hint")) == 0
+}

@@ -1,0 +1,84 @@
+// The dialog that sets up a match.
+import widgets/dialog
+import ./cast { House }
+import ./game
+import ./opponent { Level }
+import ./record { Rival }
+
+table description(level: Level) -> Str {
+  :novice   => "Looks one reply ahead, and is easily distracted."
+  :courtier => "Sees most tricks coming."
+  :doge     => "Plots several turns ahead."
+}
+
+fn level_of(rival: Rival) -> Level? {
+  :computer(level, _) = rival else return none
+  level
+}
+
+pub view NewMatch(on.close) {
+  // None stands for a friend.
+  var level = level_of(game.record.rival)
+  var side: House = if game.record.is_human(:sun) { :sun } else { :moon }
+
+  fn begin() {
+    game.start(if @level is some(level) { :computer(level, @side.rival()) } else { :friend })
+    on.close()
+  }
+
+  <dialog.Dialog aria-label="New match" on.close={on.close()}>
+    <form on.submit={begin()}>
+      <h2>"New match"</h2>
+      <fieldset>
+        <legend>"Your rival"</legend>
+        for choice in Level.all {
+          <Choice
+            group="rival"
+            title="The {choice.title}"
+            detail={description(choice)}
+            is_chosen={@level == choice}
+            on.choose={@level = choice}
+          />
+        }
+        <Choice
+          group="rival"
+          title="A friend"
+          detail="Take turns at this screen."
+          is_chosen={@level is none}
+          on.choose={@level = none}
+        />
+      </fieldset>
+      if @level is not none {
+        <fieldset>
+          <legend>"Your house"</legend>
+          for house in House.all {
+            <Choice
+              group="side"
+              title={house.title}
+              detail={if house == :sun { "Moves first." } else { "Moves second." }}
+              is_chosen={@side == house}
+              on.choose={@side = house}
+            />
+          }
+        </fieldset>
+      }
+      <footer>
+        <button type="button" on.click={on.close()}>"Cancel"</button>
+        <button class="primary">"Deal the masks"</button>
+      </footer>
+    </form>
+  </dialog.Dialog>
+}
+
+view Choice(group: Literal, title: Str, detail: Str, is_chosen: Bool, on.choose) {
+  <label>
+    <input
+      type="radio"
+      name={group}
+      aria-label={title}
+      checked={is_chosen}
+      on.change={on.choose()}
+    />
+    <span><strong>{title}</strong> " " <span class="muted">{detail}</span></span>
+  </label>
+}
