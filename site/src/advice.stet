@@ -6,9 +6,11 @@ import ./game
 import ./hand
 import ./legend { Legend, Strokes, stroke_words }
 import ./planner
+import ./puzzle_views { PuzzleCard }
 import ./story
 
 pub view Advice() {
+  if game.record.puzzle() is some(puzzle) { <PuzzleCard puzzle={puzzle}/> }
   if hand.hint is some(move) and game.is_human_turn {
     <p class="hint" role="status">"Hint: {story.headline(game.position, move)}"</p>
   }
@@ -19,7 +21,9 @@ pub view Advice() {
   } else if game.is_human_turn {
     <Prompt/>
   }
-  if game.is_human_turn { <Ideas/> }
+
+  // In a puzzle, these would often give the answer away.
+  if game.is_human_turn and game.record.puzzle() is none { <Ideas/> }
   if hand.selected is none { <Masks/> }
 }
 

@@ -68,7 +68,8 @@ test "with two tabs open, the computer still moves just once" {
 
 test "a save that can't be read gives a fresh match" {
   tab = open_tab("/")
-  tab.store(:local, "match", each("nonsense", `{"start":{"deal":99}}`, `{"moves":[{"trade":[]}]}`))
+  damaged = each("nonsense", `{"start":{"deal":99}}`, `{"moves":[{"trade":[]}]}`)
+  tab.store(:local, "progress", "\{\"ongoing\":{damaged}}")
   tab.reload()
   pole(tab, "alba", "a3")
   expect chronicle(tab).last() == "Sun poles Alba to a3."

@@ -35,7 +35,7 @@ pub view Board() {
       if hand.is_planning { <TradeNumbers scene={hand.scene} chain={hand.chain}/> }
     </svg>
     <Targets/>
-    if game.position.winner() is some(winner) { <Finale winner={winner}/> }
+    if game.is_over { <Finale/> }
   </div>
 }
 

@@ -3,14 +3,16 @@ import icons { Icon }
 import ./game
 import ./hand
 import ./new_match { NewMatch }
+import ./puzzle_views { PuzzleList }
 
-type Dialog = new_match
+type Dialog = new_match | puzzles
 
 var open: Dialog? = none
 
 pub view MainMenu() {
   <nav aria-label="Game">
     <button on.click={@open = :new_match}><Icon name={icons.venetian_mask}/>"New match"</button>
+    <button on.click={@open = :puzzles}><Icon name={icons.puzzle}/>"Puzzles"</button>
   </nav>
 }
 
@@ -32,4 +34,5 @@ pub view TurnTools() {
 
 pub view Dialogs() {
   if @open == :new_match { <NewMatch on.close={@open = none}/> }
+  if @open == :puzzles { <PuzzleList on.close={@open = none}/> }
 }

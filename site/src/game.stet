@@ -3,6 +3,8 @@ import storage
 import worker
 import ./opponent { Level }
 import ./position { Move }
+import ./progress { Progress }
+import ./puzzles { Puzzle }
 import ./record { Record, Rival, Turn }
 import ./scene { Scene, scenes_of }
 import ./setup { deals }
@@ -11,8 +13,10 @@ import ./setup { deals }
 const scene_time = 450ms
 const thinking_time = 400ms
 
-live saved = storage.slot("match", Record {})
-live latest = @saved.value
+live saved = storage.slot("progress", Progress {})
+live latest = @saved.value.current()
+pub live usual_rival = @saved.value.ongoing.rival
+pub live solved = @saved.value.solved
 
 // The page lags behind the latest record while a move plays out. All that it shows comes from
 // these two, so the score never runs ahead of the picture.
@@ -23,7 +27,8 @@ live replay = @record.replay()
 pub live turns = @replay.turns
 pub live position = @replay.position
 pub live is_settled = @record == @latest
-live is_awaiting_move = @is_settled and @position.winner() is none
+pub live is_over = @position.winner() is not none or @record.is_out_of_turns()
+live is_awaiting_move = @is_settled and not @is_over
 pub live is_human_turn = @is_awaiting_move and @record.is_human(@position.turn)
 
 // Makes a person's move. A second click, or one that comes too late, does nothing.
@@ -37,20 +42,28 @@ pub fn play(move: Move) {
 
 pub fn start(rival: Rival) {
   deal = Random.below(deals)
-  @saved.set(Record { start: :deal(deal), rival, seed: u32(Random.below(1_000_000)) })
+  save(Record { start: :deal(deal), rival, seed: u32(Random.below(1_000_000)) })
 }
+
+pub fn start_puzzle(puzzle: Puzzle) {
+  save(Record { start: :puzzle(puzzle), rival: :computer(:doge, :moon) })
+}
+
+pub fn leave_puzzle() { @saved.change(it => it.attempt = none) }
+
+fn save(record: Record) { @saved.change(it => it.put(record)) }
 
 pub live can_take_back = @latest.taken_back() is not none
 
 pub fn take_back() {
-  if @latest.taken_back() is some(earlier) { @saved.set(earlier) }
+  if @latest.taken_back() is some(earlier) { save(earlier) }
 }
 
 fn add_move(move: Move) {
   seen = copy @record
 
   // Another tab may have moved first.
-  @saved.change(it => if it == seen { it = seen.with_move(move) })
+  @saved.change(it => if it.current() == seen { it.put(seen.with_move(move)) })
 }
 
 task catch_up {

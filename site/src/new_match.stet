@@ -18,8 +18,8 @@ fn level_of(rival: Rival) -> Level? {
 
 pub view NewMatch(on.close) {
   // None stands for a friend.
-  var level = level_of(game.record.rival)
-  var side: House = if game.record.is_human(:sun) { :sun } else { :moon }
+  var level = level_of(game.usual_rival)
+  var side: House = if game.usual_rival is :computer(_, :sun) { :moon } else { :sun }
 
   fn begin() {
     game.start(if @level is some(level) { :computer(level, @side.rival()) } else { :friend })

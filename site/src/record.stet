@@ -4,9 +4,10 @@ import json { Json }
 import ./cast { House }
 import ./opponent { Level }
 import ./position { Move, Position }
+import ./puzzles { Puzzle }
 import ./setup { Deal }
 
-pub type Start is Json = deal(Deal)
+pub type Start is Json = deal(Deal) | puzzle(Puzzle)
 
 // With a friend, both houses are played at this screen.
 pub type Rival is Json = computer(level: Level, house: House) | friend
@@ -37,7 +38,18 @@ pub fn Record.replay(self) -> Replay {
 fn Record.opening(self) -> Position {
   match @start {
     :deal(deal) => setup.opening(deal)
+    :puzzle(puzzle) => puzzle.position()
   }
+}
+
+pub fn Record.puzzle(self) -> Puzzle? {
+  :puzzle(puzzle) = @start else return none
+  puzzle
+}
+
+// A puzzle ends with Moon's reply to Sun's last turn, since that may be what lands the winner.
+pub fn Record.is_out_of_turns(self) -> Bool {
+  @puzzle() is some(puzzle) and @replay().turns.size >= 2 * puzzle.turns
 }
 
 // The record with one more move. Any illegal moves at its end are dropped.

@@ -8,7 +8,7 @@ import ./story
 pub view Scoreboard() {
   <div class="scoreboard">
     for house in House.all {
-      is_to_move = game.position.winner() is none and game.position.turn == house
+      is_to_move = not game.is_over and game.position.turn == house
       <div class="player {house.name}" class.to-move={is_to_move}>
         <svg viewBox="-12 -12 24 24" aria-hidden="true"><Emblem house={house}/></svg>
         <div><strong>{house.title}</strong><small>{player_of(house)}</small></div>
@@ -28,18 +28,17 @@ fn player_of(house: House) -> Text {
 pub live announcement = announce()
 
 fn announce() -> Text {
-  winner = game.position.winner()
-  house = winner else game.position.turn
-  match (game.record.rival, winner is not none) {
-    (:friend, true) => "{house.title} wins!"
-    (:friend, false) => "{house.title} to move"
-    (_, true) => if game.record.is_human(house) { "You win!" } else { "{player_of(house)} wins" }
-    (_, false) => if game.record.is_human(house) {
-      "Your move"
-    } else {
-      "{player_of(house)} is thinking…"
-    }
-  }
+  if game.position.winner() is some(winner) { return verdict(winner) }
+  if game.is_over { return "Out of turns" }
+  house = game.position.turn
+  if game.record.rival == :friend { return "{house.title} to move" }
+  if game.record.is_human(house) { "Your move" } else { "{player_of(house)} is thinking…" }
+}
+
+fn verdict(winner: House) -> Text {
+  if game.record.rival == :friend { return "{winner.title} wins!" }
+  if not game.record.is_human(winner) { return "{player_of(winner)} wins" }
+  if game.record.puzzle() is none { "You win!" } else { "Solved!" }
 }
 
 pub view Chronicle() {

@@ -1,13 +1,14 @@
 // Steps and questions that the page tests share.
 import json
 import test_tabs { BrowserTab, css, open_blank_tab, wait }
+import ./progress { Progress }
 import ./record { Record }
 
 // Opens the page with this match saved in the browser.
 pub fn open_match(record: Record) -> BrowserTab {
   tab = open_blank_tab()
   tab.visit("/")
-  tab.store(:local, "match", json.encode(record))
+  tab.store(:local, "progress", json.encode(Progress { ongoing: record }))
   tab.reload()
   tab
 }

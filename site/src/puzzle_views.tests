@@ -1,0 +1,79 @@
+import test_tabs { BrowserTab, css, open_tab, wait }
+import ./visitor { chronicle, pick, pole, scores, status }
+
+with test_tabs
+
+fn open_puzzle(tab: BrowserTab, title: Str) {
+  tab.click("Puzzles")
+  tab.click(title)
+}
+
+test "a solved puzzle is remembered, and leads to the next" {
+  tab = open_tab("/")
+  open_puzzle(tab, "The right guest")
+  pick(tab, "bruno")
+  tab.click("Land at c7: Sun scores")
+  wait(2s)
+  expect status(tab) == "Solved!"
+  tab.click("Next puzzle")
+  expect tab.texts(css(".puzzle-card h3")) == ["2. Win her back"]
+
+  tab.reload()
+  tab.click("Puzzles")
+  expect tab.has_text(css("dialog"), "You've solved 1 of 7")
+  expect tab.texts(css(".puzzles span"))[..3] == ["Solved", "Win in 2 turns", "Win in 2 turns"]
+}
+
+test "landing the rival's second guest is flagged, and loses" {
+  tab = open_tab("/")
+  open_puzzle(tab, "The right guest")
+  pick(tab, "livia")
+  expect tab.count(css(".gift")) == 3
+  tab.click("Land at d7: Moon wins")
+  wait(2s)
+  expect status(tab) == "The Doge wins" and scores(tab) == ["1 of 2", "2 of 2"]
+  expect solved_count(tab) == 0
+  tab.click("Try again")
+  expect status(tab) == "Your move" and chronicle(tab).is_empty()
+}
+
+fn solved_count(tab: BrowserTab) -> Int {
+  tab.click("Puzzles")
+  count = tab.count(css(".solved"))
+  tab.click("Close")
+  count
+}
+
+test "a puzzle ends when its turns run out" {
+  tab = open_tab("/")
+  open_puzzle(tab, "The right guest")
+  expect tab.is_visible("Win in 1 turn · 1 left")
+  pole(tab, "bruno", "c6")
+  wait(5s)
+  expect status(tab) == "Out of turns" and tab.is_visible("Win in 1 turn · 0 left")
+  expect tab.count(css(".commanded")) == 0
+}
+
+test "a lent guest passes the guard, and the rival is forced to land her" {
+  tab = open_tab("/")
+  open_puzzle(tab, "The loan")
+  for guest in ["alba", "bruno", "marco"] { pick(tab, guest) }
+  expect tab.has_text(css(".plan"), "Alba slips under the bridge.")
+  tab.click("Make 2 trades")
+  wait(5s)
+  pole(tab, "marco", "e4")
+  wait(5s)
+  expect status(tab) == "Solved!"
+  expect chronicle(tab)[0] == "Moon poles Alba to the ball. Alba scores for Sun!"
+}
+
+test "the match waits while a puzzle is played" {
+  tab = open_tab("/")
+  pole(tab, "alba", "a3")
+  wait(3s)
+  before = chronicle(tab)
+  open_puzzle(tab, "Win her back")
+  expect chronicle(tab).is_empty()
+  tab.click("Back to the match")
+  expect chronicle(tab) == before and before.size == 2
+}
