@@ -42,6 +42,9 @@ view Prompt() {
     } else if game.position.has_just_traded {
       <p>"You traded last turn, so this time you have to pole."</p>
     } else {
+      if game.turns.size < 2 and game.record.puzzle() is none {
+        <p>"Be the first to land two of your guests at the ball, beyond the guarded bridge."</p>
+      }
       <p>
         "Pick anyone in a {game.position.turn.title} mask, to pole their gondola or trade their mask."
       </p>

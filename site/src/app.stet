@@ -5,7 +5,7 @@ import ./controls { Dialogs, MainMenu, TurnTools }
 import ./status { Chronicle, Scoreboard }
 
 view Page() {
-  <main class="dark">
+  <main class="dark" on.keydown={controls.press(event)}>
     <header>
       <h1>"Masks " <em>"between"</em> " Gondolas"</h1>
       <p>"The mask decides who commands. The face decides who scores."</p>

@@ -1,18 +1,42 @@
-// The buttons that aren't moves, and the dialogs that they open.
+// The buttons and keys that aren't moves, and the dialogs that they open.
 import icons { Icon }
+import widgets/shortcuts { Command }
 import ./game
 import ./hand
 import ./new_match { NewMatch }
 import ./puzzle_views { PuzzleList }
+import ./rules_sheet { RulesSheet }
 
-type Dialog = new_match | puzzles
+type Dialog = new_match | puzzles | rules
+type Action = open(Dialog) | undo | hint | let_go
+
+const commands: List<Command<Action>> = [
+  Command { id: :let_go, label: "Let go of a guest or a plan", keys: "escape" },
+  Command { id: :undo, label: "Undo", keys: "u" },
+  Command { id: :hint, label: "Hint", keys: "h" },
+  Command { id: :open(:new_match), label: "New match", keys: "n" },
+  Command { id: :open(:puzzles), label: "Puzzles", keys: "p" },
+  Command { id: :open(:rules), label: "How to play", keys: "?" },
+]
 
 var open: Dialog? = none
+var listener = shortcuts.Listener()
+
+pub fn press(event: KeyEvent) {
+  chosen = @listener.press(event, commands) else return
+  match chosen {
+    :open(dialog) => @open = dialog
+    :undo => game.take_back()
+    :hint => hand.ask_for_hint()
+    :let_go => hand.clear()
+  }
+}
 
 pub view MainMenu() {
   <nav aria-label="Game">
     <button on.click={@open = :new_match}><Icon name={icons.venetian_mask}/>"New match"</button>
     <button on.click={@open = :puzzles}><Icon name={icons.puzzle}/>"Puzzles"</button>
+    <button on.click={@open = :rules}><Icon name={icons.scroll_text}/>"How to play"</button>
   </nav>
 }
 
@@ -35,4 +59,11 @@ pub view TurnTools() {
 pub view Dialogs() {
   if @open == :new_match { <NewMatch on.close={@open = none}/> }
   if @open == :puzzles { <PuzzleList on.close={@open = none}/> }
+  if @open == :rules {
+    <RulesSheet on.close={@open = none}>
+      <details class="wide-only">
+        <summary>"Keys"</summary><shortcuts.Sheet commands={commands}/>
+      </details>
+    </RulesSheet>
+  }
 }

@@ -97,3 +97,32 @@ test "a hint points out the winning move, but doesn't make it" {
   tab.click("Undo")
   expect tab.count(css(".hint")) == 0
 }
+
+test "the rules open and close" {
+  tab = open_tab("/")
+  tab.click("How to play")
+  expect tab.is_visible("No dawdling")
+  tab.click("To the gondolas")
+  expect not tab.is_visible("No dawdling")
+}
+
+test "a turn can be played and undone from the keyboard" {
+  tab = open_match(Record { rival: :friend })
+  tab.focus(css("#guest-alba"))
+  tab.press("enter")
+  tab.press("escape")
+  expect tab.count(css(".destination")) == 0
+
+  for key in ["enter", "tab", "enter"] { tab.press(key) }
+  wait(1s)
+  expect chronicle(tab) == ["Sun poles Alba to a2."]
+  tab.press("u")
+  expect chronicle(tab).is_empty()
+}
+
+test "keys do nothing to the match behind a dialog" {
+  tab = open_match(match_point())
+  tab.press("?")
+  tab.press("u")
+  expect tab.is_visible("No dawdling") and chronicle(tab).size == 10
+}
