@@ -1,6 +1,7 @@
 // The buttons and keys that aren't moves, and the dialogs that they open.
 import icons { Icon }
 import widgets/shortcuts { Command }
+import ./chimes
 import ./game
 import ./hand
 import ./new_match { NewMatch }
@@ -37,6 +38,13 @@ pub view MainMenu() {
     <button on.click={@open = :new_match}><Icon name={icons.venetian_mask}/>"New match"</button>
     <button on.click={@open = :puzzles}><Icon name={icons.puzzle}/>"Puzzles"</button>
     <button on.click={@open = :rules}><Icon name={icons.scroll_text}/>"How to play"</button>
+    <button on.click={chimes.toggle()}>
+      if chimes.is_muted {
+        <Icon name={icons.volume_x}/>"Sound off"
+      } else {
+        <Icon name={icons.volume_2}/>"Sound on"
+      }
+    </button>
   </nav>
 }
 

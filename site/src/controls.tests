@@ -126,3 +126,10 @@ test "keys do nothing to the match behind a dialog" {
   tab.press("u")
   expect tab.is_visible("No dawdling") and chronicle(tab).size == 10
 }
+
+test "turning the sound off is remembered" {
+  tab = open_tab("/")
+  tab.click("Sound on")
+  tab.reload()
+  expect tab.is_visible("Sound off")
+}

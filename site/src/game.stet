@@ -1,12 +1,13 @@
 // The match that's being played, and the computer's part in it.
 import storage
 import worker
+import ./chimes
 import ./opponent { Level }
 import ./position { Move }
 import ./progress { Progress }
 import ./puzzles { Puzzle }
 import ./record { Record, Rival, Turn }
-import ./scene { Scene, scenes_of }
+import ./scene { Scene, cue_between, scenes_of }
 import ./setup { deals }
 
 // This is a little longer than a piece takes to slide, in board.css.
@@ -36,7 +37,11 @@ pub fn play(move: Move) {
   if not @is_human_turn or not @position.allows(move) { return }
 
   // The person has already watched these masks fly, while planning the trade.
-  if move is :trade(chain) { @scene = @scene.traded(chain) }
+  if move is :trade(chain) {
+    chimes.play(:trade)
+    @scene = @scene.traded(chain)
+  }
+
   add_move(move)
 }
 
@@ -83,6 +88,7 @@ fn play_out(turn: Turn) {
   scenes = scenes_of(turn.before, turn.move)
   already_shown = scenes.find(@scene).map(at => at + 1) else 0
   for next in scenes[already_shown..] {
+    chimes.play(cue_between(@scene, next))
     @scene = next
     await sleep(scene_time)
   }

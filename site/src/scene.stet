@@ -46,3 +46,16 @@ pub fn scenes_of(before: Position, move: Move) -> List<Scene> {
   if scenes.last() != outcome { scenes.push(outcome) }
   scenes
 }
+
+pub type Cue = stroke | trade | crossing | arrival
+
+// What kind of thing happens between two scenes of a move.
+pub fn cue_between(before: Scene, after: Scene) -> Cue {
+  if before.wardrobe != after.wardrobe { return :trade }
+  if before.on_steps is not none { return :arrival }
+  if before.count_past_bridge() < after.count_past_bridge() { :crossing } else { :stroke }
+}
+
+fn Scene.count_past_bridge(self) -> Int {
+  Guest.all.count(guest => @fleet.square_of(guest).is_past_bridge())
+}

@@ -1,0 +1,28 @@
+import ./helpers { random_match }
+import ./moves { legal_moves }
+import ./setup { opening, square_named }
+
+fn cues(before: Position, move: Move) -> List<Cue> {
+  scenes = [Scene(before)] + scenes_of(before, move)
+  List.filled_by(scenes.size - 1, at => cue_between(scenes[at], scenes[at + 1]))
+}
+
+test "a move is shown and heard one thing at a time" {
+  expect cues(opening(0), :trade([:bruno, :dario, :orso])) == [Cue.trade, :trade]
+
+  to_bridge = Move.pole(:bruno, square_named("d4"))
+  expect cues(opening(0), to_bridge) == [Cue.stroke, :crossing]
+
+  later = opening(0).after(to_bridge).after(:pole(:livia, square_named("f2")))
+  expect cues(later, :pole(:bruno, square_named("f7"))) == [Cue.stroke, :arrival]
+}
+
+test "no two guests are ever drawn in one place" (seed: u8) {
+  for position in random_match(seed) {
+    for move in legal_moves(position) {
+      for scene in scenes_of(position, move) {
+        expect Set.of(Guest.all.map(guest => scene.point_of(guest))).size == 8
+      }
+    }
+  }
+}
