@@ -25,6 +25,12 @@ body {
   *, *::before, *::after { animation: none !important; transition: none !important }
 }
 
+main :is(h1, h2, h3, p):not(dialog *) { margin: 0 }
+
+button:not(.primary, .plain, .link) { border: 1px solid var(--edge); background: var(--panel); color: var(--ivory) }
+button:not(.primary, .plain, .link):hover:enabled { background: var(--edge) }
+
+dialog h2 { font-size: 1.6rem }
 dialog { border: 1px solid var(--edge); background: var(--panel); color: var(--ivory) }
 
 h1, h2, h3 { font-family: var(--font-heading) }

@@ -14,7 +14,7 @@ main {
 header { grid-area: header; display: grid; gap: 0.6rem }
 .stage { grid-area: stage }
 .turn { grid-area: turn; display: flex; flex-direction: column; gap: 0.75rem; min-height: 0 }
-.past { grid-area: past; display: flex; flex-direction: column; gap: 1rem; min-height: 0; max-height: 26rem }
+.past { grid-area: past; display: grid; min-height: 0; max-height: 20rem; padding-top: 0.5rem }
 
 h1 { color: var(--ivory); font-size: 1.5rem; line-height: 1.05; text-align: center }
 h1 em { color: #ffc53d; font-weight: 400 }
@@ -48,6 +48,7 @@ header > p { display: none; color: var(--faded); font: italic 1rem/1.35 var(--fo
     height: 100dvh;
   }
 
+  header { gap: 0.9rem }
   h1 { font-size: 2.1rem }
   header > p { display: block }
   .turn { overflow-y: auto }

@@ -2,13 +2,14 @@
 import ./advice { Advice }
 import ./board { Board }
 import ./controls { Dialogs, MainMenu, TurnTools }
-import ./status { Chronicle, Scoreboard }
+import ./status { Chronicle, LatestTurn, Scoreboard }
 
 view Page() {
   <main class="dark" on.keydown={controls.press(event)}>
     <header>
       <h1>"Masks " <em>"between"</em> " Gondolas"</h1>
       <p>"The mask decides who commands. The face decides who scores."</p>
+      <MainMenu/>
       <Scoreboard/>
     </header>
     <div class="stage"><Board/></div>
@@ -17,9 +18,10 @@ view Page() {
         <h2 role="status">{status.announcement}</h2>
         <TurnTools/>
       </div>
+      <LatestTurn/>
       <Advice/>
     </div>
-    <div class="past"><MainMenu/><Chronicle/></div>
+    <div class="past"><Chronicle/></div>
     <Dialogs/>
   </main>
 }

@@ -82,3 +82,15 @@ test "the match goes on when the browser can't save it" {
   wait(3s)
   expect chronicle(tab).size == 2
 }
+
+test "the page fits a phone, a tablet and a laptop, and its buttons lie over their guests" {
+  tab = open_tab("/")
+  for (width, height) in [(340, 640), (820, 1180), (1024, 700), (1280, 720)] {
+    tab.resize(width, height)
+    expect not tab.overflows_horizontally(css("html"))
+    (button, piece) =
+      (tab.bounding_box(css("#guest-orso")), tab.bounding_box(css("[data-guest=orso]")))
+    expect button.x < piece.x + piece.width / 2.0 < button.x + button.width
+    expect button.y < piece.y + piece.height / 2.0 < button.y + button.height
+  }
+}

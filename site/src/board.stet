@@ -6,13 +6,17 @@ import ./game
 import ./hand
 import ./layout
 import ./marks { Bow, Halo, Ribbon, TradeNumbers, Wake }
-import ./scenery { Backdrop, Bridge }
+import ./scenery { Backdrop, Bridge, Ripples }
 import ./targets { Targets }
+
+const view_box = "0 0 {layout.width} {layout.height}"
 
 pub view Board() {
   <div class="board">
-    <svg viewBox="0 0 {layout.width} {layout.height}" role="img" aria-label="The canal">
-      <Backdrop/>
+    // The ripples have a layer to themselves, so that they can sway with nothing being repainted.
+    <svg viewBox={view_box} aria-hidden="true"><Backdrop/></svg>
+    <svg class="layer ripples" viewBox={view_box} aria-hidden="true"><Ripples/></svg>
+    <svg class="layer" viewBox={view_box} role="img" aria-label="The canal">
       if game.is_settled { <MarksOnWater/> }
       for guest in Guest.all {
         <Piece guest={guest} data-guest={guest.name}>

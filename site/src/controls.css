@@ -1,4 +1,11 @@
-nav { display: grid; grid-template-columns: repeat(auto-fit, minmax(7.5rem, 1fr)); gap: 0.4rem }
+/* On a phone, the menu is one row of small buttons. */
+nav { display: flex; gap: 0.3rem }
+nav button { flex: auto; gap: 0.25rem; min-height: 2.1rem; padding-inline: 0.2rem; font-size: 0.74rem }
+
+@media (min-width: 760px) {
+  nav { display: grid; grid-template-columns: 1fr 1fr; gap: 0.4rem }
+  nav button { gap: 0.4rem; font-size: 0.875rem }
+}
+
 .tools { display: flex; gap: 0.35rem }
-button { border-color: var(--edge); background: var(--panel); color: var(--ivory); white-space: nowrap }
-button:hover:enabled { background: var(--edge) }
+button { white-space: nowrap }

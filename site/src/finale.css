@@ -9,7 +9,7 @@
   padding: 1.1rem;
   border: 2px solid var(--bright);
   border-radius: 16px;
-  background: color-mix(in srgb, var(--night) 92%, transparent);
+  background: var(--night);
   box-shadow: 0 0 50px color-mix(in srgb, var(--bright) 45%, transparent);
   text-align: center;
   translate: -50% -50%;

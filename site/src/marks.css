@@ -1,4 +1,4 @@
-.wake { fill: none; stroke: var(--bright); stroke-width: 2.5; stroke-linecap: round; opacity: 0.5 }
+.wake { fill: none; stroke: var(--bright); stroke-width: 2.5; stroke-linecap: round; opacity: 0.7 }
 .wake path { stroke-dasharray: 2 9 }
 
 .ribbon { stroke: var(--ribbon); stroke-width: 7; stroke-linecap: round }

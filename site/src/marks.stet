@@ -8,9 +8,12 @@ pub view Wake(turn: Turn) {
   :pole(guest, to) = turn.move else return
   (start, end) = (layout.middle_of(turn.before.square_of(guest)), layout.middle_of(to))
 
+  // The wake goes on under the bridge, if the guard let the gondola through.
+  rest = layout.middle_of(turn.before.after(turn.move).square_of(guest))
+
   <g class="wake {turn.before.turn.name}">
     <ellipse cx={start.x} cy={start.y + 20} rx="24" ry="9"/>
-    <path d="M{start.x} {start.y + 20}L{end.x} {end.y + 20}"/>
+    <path d="M{start.x} {start.y + 20}L{end.x} {end.y + 20}V{rest.y + 20}"/>
   </g>
 }
 

@@ -79,6 +79,6 @@ view Choice(group: Literal, title: Str, detail: Str, is_chosen: Bool, on.choose)
       checked={is_chosen}
       on.change={on.choose()}
     />
-    <span><strong>{title}</strong> " " <span class="muted">{detail}</span></span>
+    <span><strong>{title}</strong><br/><span class="muted">{detail}</span></span>
   </label>
 }

@@ -21,7 +21,7 @@ pub view RulesSheet(on.close, children: view()) {
 
     <h3>"On your turn, pole…"</h3>
     <p>
-      "Move anyone who wears one of your masks. Gondolas only go forward, and only into clear water."
+      "Move anyone who wears one of your masks. Gondolas only go forward, and a stroke of two squares needs clear water on the way."
     </p>
     <Legend house={:sun}/>
 

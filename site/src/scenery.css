@@ -1,6 +1,6 @@
 .square { fill: transparent }
 .square.alternate { fill: rgb(190 240 255 / 0.055) }
-.ripple { fill: none; stroke: #9fe0e8; stroke-width: 1.4; stroke-linecap: round; opacity: 0.16 }
+.ripple { fill: none; stroke: #9fe0e8; stroke-width: 1.4; stroke-linecap: round; opacity: 0.22 }
 
 .quay { fill: #38324d; stroke: #5b5273; stroke-width: 2 }
 .coordinate { fill: #bdb4d3; font: italic 15px var(--font-heading); text-anchor: middle }

@@ -46,12 +46,19 @@ view Water() {
           width={lane_width}
           height={row_height}
         />
-        <path
-          class="ripple"
-          d="M-20 0q5-4 10 0t10 0t10 0"
-          transform="translate({(lane * 37 + row * 53) % 50 - 20} {(lane * 29 + row * 17) % 56 - 26})"
-        />
       </g>
+    }
+  }
+}
+
+pub view Ripples() {
+  for row in 0..ball_row {
+    for lane in 0..lanes {
+      // The odd multiples only scatter them.
+      middle = layout.middle_of(Square { lane, row })
+      x = middle.x + (lane * 37 + row * 53) % 44 - 36
+      y = middle.y + (lane * 29 + row * 17) % 56 - 26
+      <path class="ripple" d="M{x} {y}q5-4 10 0t10 0t10 0"/>
     }
   }
 }

@@ -1,9 +1,10 @@
-.scoreboard { display: grid; grid-template-columns: repeat(auto-fit, minmax(10rem, 1fr)); gap: 0.5rem }
+.scoreboard { display: grid; grid-template-columns: repeat(auto-fit, minmax(9rem, 1fr)); gap: 0.5rem }
 
 .player {
-  display: flex;
+  display: grid;
+  grid-template-columns: auto 1fr auto;
   align-items: center;
-  gap: 0.6rem;
+  gap: 0 0.6rem;
   padding: 0.45rem 0.75rem;
   border: 1px solid var(--edge);
   border-radius: 10px;
@@ -13,10 +14,13 @@
 }
 
 .player.to-move { border-color: var(--bright); background: color-mix(in srgb, var(--deep) 45%, var(--panel)) }
-.player svg { flex: none; width: 1.6rem }
+.player svg { grid-row: span 2; width: 1.6rem }
 .player strong { display: block; color: var(--bright); font: 700 1.05rem var(--font-heading) }
-.player small { color: var(--faded); white-space: nowrap }
+.player small { grid-column: span 2; color: var(--faded); white-space: nowrap }
 .score { margin-inline-start: auto; font: 700 1.05rem var(--font-heading); white-space: nowrap }
+
+.latest { color: var(--faded); font-size: 0.875rem }
+@media (min-width: 1180px) and (orientation: landscape) { .latest { display: none } }
 
 .chronicle { display: flex; flex-direction: column; gap: 0.5rem; min-height: 0 }
 .chronicle p { color: var(--faded); font-size: 0.875rem }

@@ -11,8 +11,9 @@ pub view Scoreboard() {
       is_to_move = not game.is_over and game.position.turn == house
       <div class="player {house.name}" class.to-move={is_to_move}>
         <svg viewBox="-12 -12 24 24" aria-hidden="true"><Emblem house={house}/></svg>
-        <div><strong>{house.title}</strong><small>{player_of(house)}</small></div>
+        <strong>{house.title}</strong>
         <span class="score">"{game.position.fleet.score(house)} of {guests_to_win}"</span>
+        <small>{player_of(house)}</small>
       </div>
     }
   </div>
@@ -39,6 +40,13 @@ fn verdict(winner: House) -> Text {
   if game.record.rival == :friend { return "{winner.title} wins!" }
   if not game.record.is_human(winner) { return "{player_of(winner)} wins" }
   if game.record.puzzle() is none { "You win!" } else { "Solved!" }
+}
+
+// This stands in for the chronicle in a window where that's out of sight.
+pub view LatestTurn() {
+  turn = game.turns.last() else return
+
+  <p class="latest">{story.tell(turn.before, turn.move)}</p>
 }
 
 pub view Chronicle() {

@@ -18,11 +18,16 @@
 .commanded { cursor: pointer }
 .commanded:hover { box-shadow: inset 0 0 0 2px color-mix(in srgb, var(--bright) 55%, transparent) }
 .guest[aria-pressed="true"] { box-shadow: inset 0 0 0 2.5px var(--bright) }
+.planning .guest[aria-pressed="true"] { background: rgb(255 143 177 / 0.16); box-shadow: none }
 
 .destination { cursor: pointer }
 
 .destination span {
-  min-width: 6.5cqw;
+  display: flex;
+  align-items: center;
+  justify-content: center;
+  gap: 0.3cqw;
+  min-width: 7cqw;
   padding: 0 1.2cqw;
   border: 2px solid var(--bright);
   border-radius: 99px;
@@ -30,7 +35,6 @@
   box-shadow: 0 0 3cqw color-mix(in srgb, var(--bright) 60%, transparent);
   color: var(--light);
   font: 700 max(10px, 2.2cqw) / 6cqw var(--font-heading);
-  text-align: center;
   white-space: nowrap;
   transition: scale 0.15s;
 }

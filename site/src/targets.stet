@@ -1,6 +1,6 @@
 // The buttons that lie over the picture. They're HTML, so they come with the keyboard and labels.
 import icons { Icon }
-import ./canal { Square }
+import ./canal { Square, gate_row, guard_of }
 import ./cast { Guest }
 import ./game
 import ./hand
@@ -9,7 +9,7 @@ import ./opponent { hands_over }
 import ./position { Move }
 
 pub view Targets() {
-  <div class="targets {game.position.turn.name}" role="group" aria-label="Gondolas" tabindex="-1">
+  <div class="targets {game.position.turn.name}" class.planning={hand.is_planning} role="group" aria-label="Gondolas" tabindex="-1">
     for guest in Guest.all {
       if game.position.fleet.has_landed(guest) { continue }
       <GuestButton guest={guest}/>
@@ -76,7 +76,13 @@ view Destination(guest: Guest, square: Square) {
     }
     on.click={hand.pole_to(square)}
   >
-    <span>{caption}</span>
+    <span>
+      {caption}
+      if square.row == gate_row {
+        is_welcome = guard_of(square.lane) == game.position.turn
+        <Icon name={if is_welcome { icons.chevrons_up } else { icons.ban }}/>
+      }
+    </span>
   </Target>
 }
 
