@@ -1,4 +1,6 @@
+import random
 import test_tabs { css, open_tab, wait }
+import ./moves { legal_moves }
 import ./record { Record }
 import ./visitor { chronicle, drawn_at, open_match, pick, pole, scores, status }
 
@@ -93,4 +95,33 @@ test "the page fits a phone, a tablet and a laptop, and its buttons lie over the
     expect button.x < piece.x + piece.width / 2.0 < button.x + button.width
     expect button.y < piece.y + piece.height / 2.0 < button.y + button.height
   }
+}
+
+// A match between friends that has come to a turn in which the house to move is stuck.
+fn stuck_match() -> Record {
+  var rng = random.new(1), record = Record { rival: :friend }
+  while not record.replay().position.allows(:wait) {
+    move = rng.choice(legal_moves(record.replay().position))
+    record = if move is some(next) { record.with_move(next) } else { Record { rival: :friend } }
+  }
+
+  record
+}
+
+test "a house that can't move is told so, and waits" {
+  record = stuck_match()
+  house = record.replay().position.turn
+  tab = open_match(record)
+  expect tab.is_visible("You can neither pole nor trade.")
+  tab.click("Wait a turn")
+  wait(1s)
+  expect chronicle(tab)[0] == "{house.title} can't move, and waits."
+  expect status(tab) == "{house.rival().title} to move"
+}
+
+test "clicking about at random never breaks the page" {
+  set_time_limit(240s)
+  tab = open_tab("/")
+  tab.run_random_steps(60)
+  expect tab.count(css("[data-mask]")) == 8
 }

@@ -45,6 +45,9 @@ pub fn Fleet.score(self, house: House) -> Int {
 
 // Whether this guest could be poled to `to`, in a mask of this figure.
 pub fn Fleet.can_pole(self, guest: Guest, figure: Figure, to: Square) -> Bool {
+  claim if result { to.row > @square_of(guest).row and @is_free(to) }
+  claim if result and not @square_of(guest).is_past_bridge() { not to.is_past_bridge() }
+
   from = @square_of(guest)
   (across, ahead) = (to.lane - from.lane, to.row - from.row)
   if not canal.has_stroke(figure, across.abs(), ahead) { return false }

@@ -11,7 +11,7 @@ fn bruno_at_the_steps(livia_square: Str) -> Position {
   )
 }
 
-test "a fatal proposal is replaced by the only safe move" {
+test "a fatal proposal is replaced by a safe move" {
   position = bruno_at_the_steps("f3")
   fatal = Move.pole(:bruno, square_named("a7"))
   expect hands_over(position, fatal)
@@ -24,7 +24,7 @@ test "with no safe move, it lands the winning guest" {
   expect choose(position, :doge, 1) == Move.pole(:bruno, square_named("a7"))
 }
 
-test "at every level, it takes a win that's there" (seed: u8) {
+test "even the weaker levels take a win that's there" (seed: u8) {
   for position in random_match(seed) {
     wins = legal_moves(position).filter(move => position.after(move).winner() == position.turn)
     if wins.is_empty() { continue }
@@ -52,4 +52,15 @@ test "the Courtier usually beats the Novice, from either side" {
   }
 
   expect wins >= 9
+}
+
+test "whatever is proposed, the match is only handed over when every move would" (seed: Int) {
+  for position in random_match(seed) {
+    moves = legal_moves(position)
+    has_safe_move = moves.any(move => position.after(move).winner() != position.turn.rival())
+    for proposed in moves {
+      chosen = safeguard(position, proposed) else panic("there's a legal move")
+      expect (position.after(chosen).winner() != position.turn.rival()) == has_safe_move
+    }
+  }
 }

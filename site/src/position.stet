@@ -121,12 +121,27 @@ pub fn Position.play(edit self, move: Move) -> Bool {
   claim if result { @turn == old @turn.rival() } else { identical(self, old self) }
 
   // Command follows the mask, whatever face is beneath it.
-  claim if result and move is :pole(guest, to) {
-    old @mask_of(guest).house == old @turn
-      and old @fleet.can_pole(guest, old @mask_of(guest).figure, to)
+  claim if old @winner() is not none { not result }
+  claim if result and move is :trade(chain) { old @mask_of(chain[0]).house == old @turn }
+
+  claim if old @winner() is none and move is :pole(guest, to) {
+    mask = old @mask_of(guest)
+    result == (mask.house == old @turn and old @fleet.can_pole(guest, mask.figure, to))
   }
 
-  claim if result and move is :trade(chain) { old @mask_of(chain[0]).house == old @turn }
+  // Nobody but the guest who's poled goes anywhere, unless the guards take them under the bridge.
+  claim every guest: Guest {
+    is_poled = move is :pole(poled, _) and poled == guest
+    is_poled
+      or old @square_of(guest).row == canal.gate_row
+      or @square_of(guest) == old @square_of(guest)
+  }
+
+  // A chain delivers its first mask to its last guest, and leaves everyone else's alone.
+  claim if result and move is :trade(chain) {
+    @mask_of(chain[chain.size - 1]) == old @mask_of(chain[0])
+      and every guest: Guest { chain.has(guest) or @mask_of(guest) == old @mask_of(guest) }
+  }
 
   // Only a trade moves a mask, and only a pole lands a guest.
   claim if move is not :trade(_) { identical(@wardrobe, old @wardrobe) }

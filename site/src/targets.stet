@@ -9,7 +9,13 @@ import ./opponent { hands_over }
 import ./position { Move }
 
 pub view Targets() {
-  <div class="targets {game.position.turn.name}" class.planning={hand.is_planning} role="group" aria-label="Gondolas" tabindex="-1">
+  <div
+    class="targets {game.position.turn.name}"
+    class.planning={hand.is_planning}
+    role="group"
+    aria-label="Gondolas"
+    tabindex="-1"
+  >
     for guest in Guest.all {
       if game.position.fleet.has_landed(guest) { continue }
       <GuestButton guest={guest}/>
