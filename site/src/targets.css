@@ -40,6 +40,7 @@
 }
 
 .destination:hover span { scale: 1.15 }
+.guard-sign { display: flex }
 .hinted span { background: var(--light); color: var(--deep); scale: 1.2 }
 .gift { --bright: #ff6b6b; --deep: #7a1020; --light: white }
 

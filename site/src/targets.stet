@@ -85,11 +85,19 @@ view Destination(guest: Guest, square: Square) {
     <span>
       {caption}
       if square.row == gate_row {
-        is_welcome = guard_of(square.lane) == game.position.turn
-        <Icon name={if is_welcome { icons.chevrons_up } else { icons.ban }}/>
+        <GuardSign is_welcome={guard_of(square.lane) == game.position.turn}/>
       }
     </span>
   </Target>
+}
+
+view GuardSign(is_welcome: Bool) {
+  <i
+    class="guard-sign"
+    title={if is_welcome { "The guard admits this mask" } else { "The guard bars this mask" }}
+  >
+    <Icon name={if is_welcome { icons.chevrons_up } else { icons.ban }}/>
+  </i>
 }
 
 // Where the rival could pole a gondola.
