@@ -11,6 +11,10 @@ Play against three levels of computer or a friend at the same screen, or work th
 
 It's written in Stet, whose pages are experimental. It has only been tried in Chromium.
 
+## An open question
+
+The brief says that the opponent never lands a guest who would "hand you the match" while it has a safe alternative. That's taken to mean your second guest. It may still land your first, or make a move that lets you win later.
+
 ## Using it
 
 Pick anyone in one of your masks. Then pick a lit square to pole there, or a pink badge to plan a trade. The page finds the shortest chain of trades to that guest, and shows who would wear what before you confirm. Click more guests to lengthen the chain, or one that's in it to shorten it. "Trades to consider" lists chains that would win back a guest, get one past a guard, or take one of your rival's. Pick a rival's gondola to see where it could go.
@@ -28,8 +32,6 @@ The brief left most of these open, so they're this page's own.
 - **Landing** scores for the guest's own house, whoever poled her, and her mask stays with her at the ball.
 - **The deal** shuffles the four figures at each new match, and gives both houses the same, mirrored. Sun moves first.
 
-The brief says that the opponent never lands a guest who would "hand you the match" while it has a safe alternative. That's taken to mean your second guest. It may still land your first, or make a move that lets you win later.
-
 ## What's proved
 
 These hold for every position and every move.
@@ -37,7 +39,7 @@ These hold for every position and every move.
 - **Every guest wears exactly one mask, and no mask is ever created or lost.** A chain leaves its first mask on its last guest, and changes nobody outside it. (wardrobe.stet, position.stet)
 - **Command follows the mask.** While the match goes on, a pole is accepted just when the guest wears a mask of the house to move, and that mask's figure can make the stroke. A trade is only accepted if it starts from such a mask. A refused move changes nothing. (position.stet)
 - **Scoring follows the face.** A house has won just when two of its own guests are at the ball. Only a pole lands anyone, both houses can't have won, and no move is accepted after a win. (position.stet)
-- **The opponent never makes you the winner while any legal move wouldn't,** at any level. Its move is always legal, and it has one whenever one exists. Its search isn't proved: a small proved check replaces any unsafe proposal. (opponent.stet)
+- **The opponent never makes you the winner while it has a legal move that wouldn't,** at any level. Its move is always legal, and it has one whenever one exists. Its search isn't proved: a small proved check replaces any unsafe proposal. (opponent.stet)
 - **Gondolas never share a square** on the water, and a pole always goes forward, and never under the bridge. The guards only take through a gondola that's in their own house's mask, unless the canal is jammed. (fleet.stet, bridge.stet)
 - **A chain that's planned to a guest** is legal and ends at that guest. That's checked on every call. (planner.stet)
 
