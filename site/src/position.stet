@@ -4,7 +4,7 @@ import ./bridge { open_arches }
 import ./canal { Square }
 import ./cast { Guest, House, Mask }
 import ./fleet { Fleet }
-import ./wardrobe { Wardrobe }
+import ./wardrobe { Wardrobe, has_no_repeats }
 
 pub const guests_to_win = 2
 pub const max_trades = 3
@@ -84,6 +84,7 @@ pub fn Position.may_trade(self, chain: [Guest]) -> Bool {
   // Every chain begins with a single trade, which would be legal by itself.
   spec begins_well = chain.size >= 2 and @may_begin(chain[0], chain[1])
   claim if chain.size == 2 { result == begins_well } else { begins_well or not result }
+  claim if result { has_no_repeats(chain) }
 
   if chain.size < 2 or not @may_begin(chain[0], chain[1]) { return false }
   for at in 2..chain.size {
@@ -137,9 +138,11 @@ pub fn Position.play(edit self, move: Move) -> Bool {
       or @square_of(guest) == old @square_of(guest)
   }
 
-  // A chain delivers its first mask to its last guest, and leaves everyone else's alone.
+  // A chain delivers its first mask to its last guest, moves its other masks back by one, and
+  // leaves everyone else's alone.
   claim if result and move is :trade(chain) {
     @mask_of(chain[chain.size - 1]) == old @mask_of(chain[0])
+      and every at in 1..chain.size { @mask_of(chain[at - 1]) == old @mask_of(chain[at]) }
       and every guest: Guest { chain.has(guest) or @mask_of(guest) == old @mask_of(guest) }
   }
 

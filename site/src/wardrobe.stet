@@ -40,7 +40,18 @@ pub fn Wardrobe.pass_along(edit self, chain: [Guest]) {
   claim every guest: Guest { chain.has(guest) or @mask_of(guest) == old @mask_of(guest) }
   claim if chain.size > 0 { @mask_of(chain[chain.size - 1]) == old @mask_of(chain[0]) }
 
+  // Everyone else in the chain gets the mask of the guest who comes next.
+  claim if has_no_repeats(chain) {
+    every at in 1..chain.size { @mask_of(chain[at - 1]) == old @mask_of(chain[at]) }
+  }
+
   for at in 1..chain.size { @trade(chain[at - 1], chain[at]) }
+}
+
+pub spec fn has_no_repeats(chain: [Guest]) -> Bool {
+  every later in 0..chain.size {
+    every earlier in 0..later { chain[earlier] != chain[later] }
+  }
 }
 
 test "each mask is still on one face after any trades" (trades: List<(Guest, Guest)>) {
