@@ -28,18 +28,32 @@ pub fn Square.title(self) -> Text { "{Char(u8('a' + @lane))}{@row + 1}" }
 
 // Each house starts below its rival's arches, so the two fleets have to pass each other, or trade.
 pub fn guard_of(lane: Lane) -> House {
+  claim (result == :moon) == (lane is 0..=2)
+
   if lane < lanes / 2 { :moon } else { :sun }
 }
 
 // Whether passengers on these squares can hand each other a mask. Corners count, but nobody can
 // reach through the bridge or up to the ball.
 pub fn are_adjacent(one: Square, other: Square) -> Bool {
+  claim result == are_neighbors(one, other)
+
   one != other
     and (one.lane - other.lane).abs() <= 1
     and (one.row - other.row).abs() <= 1
     and one.is_past_bridge() == other.is_past_bridge()
     and not one.is_ball()
     and not other.is_ball()
+}
+
+// The same rule for claims to use. It's kept apart from the code, so that one slip can't change
+// both.
+pub spec fn are_neighbors(one: Square, other: Square) -> Bool {
+  (across, ahead) = (other.lane - one.lane, other.row - one.row)
+  is_touching = across is -1..=1 and ahead is -1..=1 and (across != 0 or ahead != 0)
+  are_below_bridge = one.row is 0..=3 and other.row is 0..=3
+  are_beyond_bridge = one.row is 4 | 5 and other.row is 4 | 5
+  is_touching and (are_below_bridge or are_beyond_bridge)
 }
 
 // Whether a figure has a stroke that goes this many lanes to either side, and rows ahead.

@@ -1,5 +1,5 @@
 // Where each guest's gondola is.
-import ./canal { Square }
+import ./canal { Square, ball_row, gate_row }
 import ./cast { Figure, Guest, House }
 
 pub type Fleet { squares: [Square; 8] }
@@ -13,6 +13,9 @@ pub type Fleet { squares: [Square; 8] }
 // The fleets start as mirror images, so neither has a shorter way.
 pub fn Fleet.new() -> Fleet {
   claim every guest: Guest { result.square_of(guest).row <= 1 }
+
+  // Each house starts below its rival's arches.
+  claim every guest: Guest { canal.guard_of(result.square_of(guest).lane) != guest.house }
 
   Fleet {
     squares: [
@@ -35,16 +38,22 @@ pub fn Fleet.has_landed(self, guest: Guest) -> Bool { @square_of(guest).is_ball(
 pub fn Fleet.is_free(self, square: Square) -> Bool { square.is_ball() or not @squares.has(square) }
 
 pub fn Fleet.are_adjacent(self, one: Guest, other: Guest) -> Bool {
+  claim result == canal.are_neighbors(@square_of(one), @square_of(other))
+
   canal.are_adjacent(@square_of(one), @square_of(other))
 }
 
 // A fleet knows nothing of masks, so only faces can count toward a score.
 pub fn Fleet.score(self, house: House) -> Int {
+  claim result
+    == Guest.all.count(guest => guest.house == house and @square_of(guest).row == ball_row)
+
   Guest.all.count(guest => guest.house == house and @has_landed(guest))
 }
 
 // Whether this guest could be poled to `to`, in a mask of this figure.
 pub fn Fleet.can_pole(self, guest: Guest, figure: Figure, to: Square) -> Bool {
+  claim result == @is_stroke(guest, figure, to)
   claim if result { to.row > @square_of(guest).row and @is_free(to) }
   claim if result and not @square_of(guest).is_past_bridge() { not to.is_past_bridge() }
 
@@ -61,6 +70,26 @@ pub fn Fleet.can_pole(self, guest: Guest, figure: Figure, to: Square) -> Bool {
   }
 
   @is_free(to)
+}
+
+// The rule for poling as README.md gives it, for claims to use. It shares no helper with can_pole.
+pub spec fn Fleet.is_stroke(self, guest: Guest, figure: Figure, to: Square) -> Bool {
+  from = @square_of(guest)
+  (across, ahead) = (to.lane - from.lane, to.row - from.row)
+  has_shape = match figure {
+    :lion => ahead is 1 | 2 and across == 0
+    :fox => ahead is 1 | 2 and (across == ahead or across == -ahead)
+    :jester => ahead == 1 and across is -1 | 0 | 1
+    :heron => ahead == 1 and across is -2 | 0 | 2
+  }
+
+  is_blocked = any other: Guest {
+    square = @square_of(other)
+    is_halfway = 2 * square.lane == from.lane + to.lane and 2 * square.row == from.row + to.row
+    is_halfway or (square == to and to.row != ball_row)
+  }
+
+  has_shape and not is_blocked and not (from.row <= gate_row < to.row)
 }
 
 // Each figure's strokes are among these, as lanes across and rows ahead.
