@@ -9,17 +9,18 @@ import ./wardrobe { Wardrobe }
 // match can always go on.
 pub fn open_arches(edit fleet: Fleet, wardrobe: Wardrobe) {
   claim every guest: Guest {
-    (from, to) = (old fleet.square_of(guest), fleet.square_of(guest))
-    to.lane == from.lane
-      and to.row == from.row + if is_let_through(old fleet, wardrobe, guest) { 1 } else { 0 }
+    fleet.square_of(guest) == past_guards(old fleet, wardrobe, guest)
   }
 
   admits_anyone = is_jammed(fleet, wardrobe)
   for at, guest in Guest.all {
     invariant every other: Guest {
-      (from, to) = (old fleet.square_of(other), fleet.square_of(other))
-      has_passed = Int(other) < at and is_let_through(old fleet, wardrobe, other)
-      to.lane == from.lane and to.row == from.row + if has_passed { 1 } else { 0 }
+      fleet.square_of(other)
+        == if Int(other) < at {
+          past_guards(old fleet, wardrobe, other)
+        } else {
+          old fleet.square_of(other)
+        }
     }
 
     square = copy fleet.square_of(guest)
@@ -57,7 +58,16 @@ fn beyond(square: Square) -> Square { Square { lane: square.lane, row: gate_row 
 
 // The guards' rule as README.md gives it, for claims to use. It shares no helper with the code
 // above.
-pub spec fn is_let_through(fleet: Fleet, wardrobe: Wardrobe, guest: Guest) -> Bool {
+pub spec fn past_guards(fleet: Fleet, wardrobe: Wardrobe, guest: Guest) -> Square {
+  square = fleet.square_of(guest)
+  if is_let_through(fleet, wardrobe, guest) {
+    Square { ..square, row: gate_row + 1 }
+  } else {
+    square
+  }
+}
+
+spec fn is_let_through(fleet: Fleet, wardrobe: Wardrobe, guest: Guest) -> Bool {
   is_at_clear_arch(fleet, guest)
     and (pleases_guard(fleet, wardrobe, guest) or is_at_standstill(fleet, wardrobe))
 }

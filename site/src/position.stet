@@ -1,6 +1,6 @@
 // The rules of a turn. `Position.play` is the only way that a position changes.
 import json { Json }
-import ./bridge { open_arches }
+import ./bridge { open_arches, past_guards }
 import ./canal { Square }
 import ./cast { Guest, House, Mask }
 import ./fleet { Fleet }
@@ -128,6 +128,25 @@ pub fn Position.play(edit self, move: Move) -> Bool {
   claim if old @winner() is none and move is :pole(guest, to) {
     mask = old @mask_of(guest)
     result == (mask.house == old @turn and old @fleet.can_pole(guest, mask.figure, to))
+  }
+
+  // A poled gondola arrives, and goes no further unless that's at the bridge.
+  claim if result and move is :pole(guest, to) {
+    @square_of(guest) == to
+      or (to.row == canal.gate_row
+        and @square_of(guest) == Square { ..to, row: canal.gate_row + 1 })
+  }
+
+  // The guards act after every move, on where the gondolas have stopped and the masks that they
+  // then wear.
+  claim if result {
+    any stopped: Fleet {
+      every guest: Guest {
+        stop = if move is :pole(poled, to) and poled == guest { to } else { old @square_of(guest) }
+        stopped.square_of(guest) == stop
+          and @square_of(guest) == past_guards(stopped, @wardrobe, guest)
+      }
+    }
   }
 
   // Nobody but the guest who's poled goes anywhere, unless the guards take them under the bridge.
