@@ -31,6 +31,7 @@ pub type Position {
 
 pub fn Position.new(fleet: Fleet, wardrobe: Wardrobe, turn: House) -> Position {
   require fleet.score(:sun) < guests_to_win and fleet.score(:moon) < guests_to_win
+  claim result.tied.is_empty() and not result.has_just_traded
 
   Position { fleet, wardrobe, turn }
 }
@@ -84,7 +85,7 @@ pub fn Position.may_trade(self, chain: [Guest]) -> Bool {
   // Every chain begins with a single trade, which would be legal by itself.
   spec begins_well = chain.size >= 2 and @may_begin(chain[0], chain[1])
   claim if chain.size == 2 { result == begins_well } else { begins_well or not result }
-  claim if result { has_no_repeats(chain) }
+  claim result == @is_chain(chain)
 
   if chain.size < 2 or not @may_begin(chain[0], chain[1]) { return false }
   for at in 2..chain.size {
@@ -100,20 +101,65 @@ pub fn Position.may_begin(self, one: Guest, other: Guest) -> Bool {
 
 // A house that can pole or trade has to, even if that helps its rival.
 fn Position.is_stuck(self) -> Bool {
-  Guest.all.all(guest => {
-    can_pole = @commander_of(guest) == @turn and not @destinations(guest).is_empty()
-    can_trade = Guest.all.any(other => @may_begin(guest, other))
-    not can_pole and not can_trade
-  })
+  claim result == @has_to_wait()
+
+  Guest.all.all(guest => not @can_pole(guest) and not @can_trade(guest))
+}
+
+fn Position.can_pole(self, guest: Guest) -> Bool {
+  claim result == any to: Square { @is_pole(guest, to) }
+
+  @commander_of(guest) == @turn and not @destinations(guest).is_empty()
+}
+
+fn Position.can_trade(self, guest: Guest) -> Bool {
+  claim result == any chain: List<Guest> { @is_chain(chain) and chain[0] == guest }
+
+  prove every other: Guest { @may_begin(guest, other) == @is_chain([guest, other]) }
+  Guest.all.any(other => @may_begin(guest, other))
 }
 
 pub fn Position.allows(self, move: Move) -> Bool {
+  claim result == @is_legal(move)
+
   if @winner() is not none { return false }
   match move {
     :pole(guest, to) => @may_pole(guest, to)
     :trade(chain) => @may_trade(chain)
     :wait => @is_stuck()
   }
+}
+
+// What's legal as README.md gives it, for claims to use. It's kept apart from the code above, so
+// that one slip can't change both.
+pub spec fn Position.is_legal(self, move: Move) -> Bool {
+  @winner() is none and match move {
+    :pole(guest, to) => @is_pole(guest, to)
+    :trade(chain) => @is_chain(chain)
+    :wait => @has_to_wait()
+  }
+}
+
+spec fn Position.is_pole(self, guest: Guest, to: Square) -> Bool {
+  mask = @wardrobe.mask_of(guest)
+  mask.house == @turn and @fleet.is_stroke(guest, mask.figure, to)
+}
+
+spec fn Position.is_chain(self, chain: [Guest]) -> Bool {
+  2 <= chain.size <= 4
+    and not @has_just_traded
+    and @wardrobe.mask_of(chain[0]).house == @turn
+    and has_no_repeats(chain)
+    and every guest in chain { not @tied.has(guest) }
+    and every at in 1..chain.size {
+      canal.are_neighbors(@fleet.square_of(chain[at - 1]), @fleet.square_of(chain[at]))
+    }
+}
+
+spec fn Position.has_to_wait(self) -> Bool {
+  every guest: Guest {
+    every to: Square { not @is_pole(guest, to) }
+  } and every chain: List<Guest> { not @is_chain(chain) }
 }
 
 // Returns false, and changes nothing, if the rules don't allow the move.
@@ -165,6 +211,13 @@ pub fn Position.play(edit self, move: Move) -> Bool {
       and every guest: Guest { chain.has(guest) or @mask_of(guest) == old @mask_of(guest) }
   }
 
+  // A trade ties its own guests, and only until the next move.
+  claim if result {
+    every guest: Guest {
+      @tied.has(guest) == (move is :trade(chain) and chain.has(guest))
+    }
+  }
+
   // Only a trade moves a mask, and only a pole lands a guest.
   claim if move is not :trade(_) { identical(@wardrobe, old @wardrobe) }
   claim every guest: Guest {
@@ -201,4 +254,20 @@ pub fn Position.after(self, move: Move) -> Position {
   var next = copy self
   if not next.play(move) { panic("the move isn't legal") }
   next
+}
+
+// The limits on trading, over any three moves in a row.
+pub proof fn trades_are_spaced(start: Position, first: Move, second: Move, third: Move) {
+  require start.allows(first) and start.after(first).allows(second)
+
+  // No guest is in a trade in two turns running.
+  claim if first is :trade(earlier) and second is :trade(later) {
+    every guest in earlier { not later.has(guest) }
+  }
+
+  // A house is barred from trading just when its own last move was a trade.
+  claim start.after(first).after(second).has_just_traded == (first is :trade(_))
+  claim if first is :trade(_) and third is :trade(_) {
+    not start.after(first).after(second).allows(third)
+  }
 }
