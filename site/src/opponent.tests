@@ -19,6 +19,17 @@ test "a fatal proposal is replaced by a safe move" {
   expect choose(position, each(:novice, :courtier, :doge), 1) != fatal
 }
 
+test "the check works for Sun too, and lets a first guest land" {
+  landing = Move.pole(:marco, square_named("a7"))
+  livia_square = each("a7", "f1")
+  position = written(
+    "a1 moon_jester, c1 moon_heron, e1 moon_fox, c3 sun_jester, {livia_square} moon_lion, a6 sun_lion, a4 sun_fox, c4 sun_heron"
+  )
+  is_second_guest = livia_square == "a7"
+  expect hands_over(position, landing) == is_second_guest
+  expect (safeguard(position, landing) != landing) == is_second_guest
+}
+
 test "with no safe move, it lands the winning guest" {
   position = bruno_at_the_steps("d4")
   expect choose(position, :doge, 1) == Move.pole(:bruno, square_named("a7"))

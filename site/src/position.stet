@@ -60,6 +60,10 @@ pub fn Position.winner(self) -> House? {
 }
 
 pub fn Position.destinations(self, guest: Guest) -> List<Square> {
+  claim every to: Square {
+    result.has(to) == @fleet.is_stroke(guest, @wardrobe.mask_of(guest).figure, to)
+  }
+
   @fleet.destinations(guest, @mask_of(guest).figure)
 }
 
@@ -133,6 +137,8 @@ pub fn Position.allows(self, move: Move) -> Bool {
 // What's legal as README.md gives it, for claims to use. It's kept apart from the code above, so
 // that one slip can't change both.
 pub spec fn Position.is_legal(self, move: Move) -> Bool {
+  opaque
+
   @winner() is none and match move {
     :pole(guest, to) => @is_pole(guest, to)
     :trade(chain) => @is_chain(chain)
