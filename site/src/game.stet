@@ -61,7 +61,11 @@ fn save(record: Record) { @saved.change(it => it.put(record)) }
 pub live can_take_back = @latest.taken_back() is not none
 
 pub fn take_back() {
-  if @latest.taken_back() is some(earlier) { save(earlier) }
+  seen = copy @latest
+  earlier = seen.taken_back() else return
+
+  // Another tab may have moved on, and its moves aren't this one's to erase.
+  @saved.change(it => if it.current() == seen { it.put(earlier) })
 }
 
 fn add_move(move: Move) {

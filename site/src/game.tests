@@ -1,0 +1,56 @@
+// What the page saves when another tab has got there first.
+import json
+import test_tabs { BrowserTab, wait }
+import ./setup { square_named }
+import ./visitor { chronicle, drawn_at, open_match, pick, pole }
+
+with test_tabs
+
+const alba_ahead = Move.pole(:alba, square_named("a3"))
+const dario_ahead = Move.pole(:dario, square_named("c3"))
+const livia_ahead = Move.pole(:livia, square_named("f3"))
+
+// Another tab saves this match, and the news hasn't reached this one yet.
+fn save_unheard(tab: BrowserTab, record: Record) {
+  tab.store(:local, "progress", json.encode(Progress { ongoing: record }), is_heard: false)
+}
+
+fn saved_match(tab: BrowserTab) -> Record {
+  json.decode<Progress>(tab.stored(:local, "progress") else "").ongoing
+}
+
+test "a pole doesn't replace the move that another tab has just made" {
+  tab = open_match(Record { rival: :friend })
+  theirs = Record { rival: :friend, moves: [dario_ahead] }
+  save_unheard(tab, theirs)
+  pole(tab, "alba", "a3")
+  expect saved_match(tab) == theirs and chronicle(tab) == ["Sun poles Dario to c3."]
+}
+
+test "a trade that comes too late leaves the masks where the other tab has them" {
+  tab = open_match(Record { rival: :friend })
+  pick(tab, "bruno")
+  tab.click("Pass the mask to Orso, in 2 trades")
+  theirs = Record { rival: :friend, moves: [dario_ahead] }
+  save_unheard(tab, theirs)
+  tab.click("Make 2 trades")
+  wait(2s)
+  expect saved_match(tab) == theirs and drawn_at(tab, "sun_fox") == drawn_at(tab, "bruno")
+}
+
+test "the computer's reply doesn't replace the match that another tab has just begun" {
+  tab = open_match(Record { moves: [alba_ahead] })
+  theirs = Record { start: :deal(5), rival: :friend }
+  save_unheard(tab, theirs)
+  wait(3s)
+  expect saved_match(tab) == theirs and chronicle(tab).is_empty()
+}
+
+test "Undo doesn't erase moves that it hasn't seen" {
+  tab = open_match(Record { rival: :friend, moves: [alba_ahead] })
+  theirs = Record { rival: :friend, moves: [alba_ahead, livia_ahead, dario_ahead] }
+  save_unheard(tab, theirs)
+  tab.click("Undo")
+  wait(1s)
+  expect saved_match(tab) == theirs and chronicle(tab).size == 3
+}
