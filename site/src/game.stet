@@ -2,11 +2,11 @@
 import storage
 import worker
 import ./chimes
-import ./opponent { Level }
+import ./opponent { Choice, Level }
 import ./position { Move }
 import ./progress { Progress }
 import ./puzzles { Puzzle }
-import ./record { Record, Rival, Turn }
+import ./record { Rival, Turn }
 import ./scene { Scene, cue_between, scenes_of }
 import ./setup { deals }
 
@@ -14,7 +14,7 @@ import ./setup { deals }
 const scene_time = 450ms
 const thinking_time = 400ms
 
-live saved = storage.slot("progress", Progress {})
+live saved = storage.slot("progress", Progress())
 live latest = @saved.value.current()
 pub live usual_rival = @saved.value.ongoing.rival
 pub live solved = @saved.value.solved
@@ -42,37 +42,26 @@ pub fn play(move: Move) {
     @scene = @scene.traded(chain)
   }
 
-  add_move(move)
+  seen = copy @record
+  @saved.change(it => it.add_move(seen, move))
 }
 
 pub fn start(rival: Rival) {
-  deal = Random.below(deals)
-  save(Record { start: :deal(deal), rival, seed: u32(Random.below(1_000_000)) })
+  (deal, seed) = (Random.below(deals), u32(Random.below(1_000_000)))
+  @saved.change(it => it.begin(:deal(deal), rival, seed))
 }
 
 pub fn start_puzzle(puzzle: Puzzle) {
-  save(Record { start: :puzzle(puzzle), rival: :computer(:doge, :moon) })
+  @saved.change(it => it.begin(:puzzle(puzzle), :computer(:doge, :moon), 0))
 }
 
-pub fn leave_puzzle() { @saved.change(it => it.attempt = none) }
-
-fn save(record: Record) { @saved.change(it => it.put(record)) }
+pub fn leave_puzzle() { @saved.change(it => it.leave_puzzle()) }
 
 pub live can_take_back = @latest.taken_back() is not none
 
 pub fn take_back() {
   seen = copy @latest
-  earlier = seen.taken_back() else return
-
-  // Another tab may have moved on, and its moves aren't this one's to erase.
-  @saved.change(it => if it.current() == seen { it.put(earlier) })
-}
-
-fn add_move(move: Move) {
-  seen = copy @record
-
-  // Another tab may have moved first.
-  @saved.change(it => if it.current() == seen { it.put(seen.with_move(move)) })
+  @saved.change(it => it.take_back(seen))
 }
 
 task catch_up {
@@ -104,12 +93,14 @@ task reply {
 
   :computer(level, _) = copy @record.rival else return
   await sleep(thinking_time)
-  if await think(level) is some(move) { add_move(move) }
+  choice = await think(level) else return
+  seen = copy @record
+  @saved.change(it => it.add_reply(seen, choice))
 }
 
 // The search runs in a worker, so that the page doesn't freeze. If that can't be loaded, as when
 // the network has gone, a short freeze is better than a match that never goes on.
-pub fn think(level: Level) -> Move? {
+pub fn think(level: Level) -> Choice? {
   (asked, seed) = (copy @position, Int(@record.seed) + @turns.size)
   answer = await worker.run(() => opponent.choose(asked, level, seed))
   answer else opponent.choose(asked, level, seed)

@@ -1,8 +1,12 @@
-// What the page saves when another tab has got there first.
+// The computer's part in a match, and what's saved when another tab has got there first.
 import json
+import random
 import test_tabs { BrowserTab, wait }
+import ./cast { House }
+import ./moves { legal_moves }
+import ./record { Record }
 import ./setup { square_named }
-import ./visitor { chronicle, drawn_at, open_match, pick, pole }
+import ./visitor { chronicle, drawn_at, open_match, pick, pole, saved_text }
 
 with test_tabs
 
@@ -10,9 +14,45 @@ const alba_ahead = Move.pole(:alba, square_named("a3"))
 const dario_ahead = Move.pole(:dario, square_named("c3"))
 const livia_ahead = Move.pole(:livia, square_named("f3"))
 
+test "the page plays the move that the opponent chooses, at the match's own level" {
+  // The three levels each answer this differently.
+  level = each(Level.novice, :courtier, :doge)
+  kept = Record {
+    start: :deal(2),
+    rival: :computer(level, :moon),
+    seed: 7,
+    moves: [:trade([:dario, :orso])],
+  }
+
+  choice = opponent.choose(kept.replay().position, level, 7 + 1) else panic("there's a move")
+  tab = open_match(kept)
+  wait(3s)
+  expect saved_match(tab).moves == kept.moves + [choice.move]
+}
+
+// A match in which Moon, played by the computer, could land the winning guest for Sun but needn't.
+fn tempting_match() -> Record {
+  var rng = random.new(1), kept = Record {}
+  loop {
+    now = kept.replay().position
+    moves = legal_moves(now)
+    fatal = moves.count(move => now.after(move).winner() == House.sun)
+    if now.turn == :moon and 0 < fatal < moves.size { return kept }
+    kept = if rng.choice(moves) is some(move) { kept.with_move(move) } else { Record {} }
+  }
+}
+
+test "on the page, the computer doesn't land your winning guest while it has another move" {
+  kept = tempting_match()
+  tab = open_match(kept)
+  wait(3s)
+  replayed = saved_match(tab).replay()
+  expect replayed.turns.size == kept.moves.size + 1 and replayed.position.winner() != House.sun
+}
+
 // Another tab saves this match, and the news hasn't reached this one yet.
-fn save_unheard(tab: BrowserTab, record: Record) {
-  tab.store(:local, "progress", json.encode(Progress { ongoing: record }), is_heard: false)
+fn save_unheard(tab: BrowserTab, kept: Record) {
+  tab.store(:local, "progress", saved_text(kept), is_heard: false)
 }
 
 fn saved_match(tab: BrowserTab) -> Record {

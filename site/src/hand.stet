@@ -31,7 +31,8 @@ pub action ask_for_hint() {
   skip if running
 
   if not game.is_human_turn { return }
-  move = await game.think(:doge) else return
+  choice = await game.think(:doge) else return
+  move = choice.move
   @hint = move
   @picked = match move {
     :pole(guest, _) => [guest]

@@ -16,16 +16,23 @@ pub Level is Json
 // The search stops after this many positions, so that nobody waits long for a move.
 const budget = 150_000
 
-// Returns none once the match is over.
-pub fn choose(position: Position, level: Level, seed: Int) -> Move? {
-  claim is_sound(position, result)
+// A move that has passed the check, and the position that it's for. Only this file can make one,
+// and nothing else is saved as the computer's move.
+pub type Choice { pub readonly position: Position, pub readonly move: Move }
+  claim is_sound(@position, @move)
 
-  safeguard(position, search.best_move(position, level.depth, level.blur, budget, seed))
+// Returns none once the match is over.
+pub fn choose(position: Position, level: Level, seed: Int) -> Choice? {
+  claim (result is none) == (position.winner() is not none)
+  claim if result is some(choice) { identical(choice.position, position) }
+
+  proposed = search.best_move(position, level.depth, level.blur, budget, seed)
+  Choice { position, move: try safeguard(position, proposed) }
 }
 
 // A sound choice is a legal move, if there's any. It hands the rival the match only if every legal
 // move would.
-spec fn is_sound(position: Position, choice: Move?) -> Bool {
+pub spec fn is_sound(position: Position, choice: Move?) -> Bool {
   move = choice else return every other: Move { not position.is_legal(other) }
   is_forced = every other: Move { not position.is_legal(other) or is_fatal(position, other) }
   position.is_legal(move) and (not is_fatal(position, move) or is_forced)

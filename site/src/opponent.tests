@@ -16,7 +16,8 @@ test "a fatal proposal is replaced by a safe move" {
   fatal = Move.pole(:bruno, square_named("a7"))
   expect hands_over(position, fatal)
   expect safeguard(position, fatal) is some(move) and not hands_over(position, move)
-  expect choose(position, each(:novice, :courtier, :doge), 1) != fatal
+  expect choose(position, each(:novice, :courtier, :doge), 1) is some(choice)
+    and choice.move != fatal
 }
 
 test "the check works for Sun too, and lets a first guest land" {
@@ -32,7 +33,7 @@ test "the check works for Sun too, and lets a first guest land" {
 
 test "with no safe move, it lands the winning guest" {
   position = bruno_at_the_steps("d4")
-  expect choose(position, :doge, 1) == Move.pole(:bruno, square_named("a7"))
+  expect choose(position, :doge, 1)?.move == Move.pole(:bruno, square_named("a7"))
 }
 
 test "even the weaker levels take a win that's there" (seed: u8) {
@@ -40,15 +41,15 @@ test "even the weaker levels take a win that's there" (seed: u8) {
     wins = legal_moves(position).filter(move => position.after(move).winner() == position.turn)
     if wins.is_empty() { continue }
     for level in [Level.novice, :courtier] {
-      expect choose(position, level, seed) is some(move) and wins.has(move)
+      expect choose(position, level, seed) is some(choice) and wins.has(choice.move)
     }
   }
 }
 
 fn winner_between(sun: Level, moon: Level, seed: Int) -> House? {
   var position = opening(seed % 24)
-  while choose(position, if position.turn == :sun { sun } else { moon }, seed) is some(move) {
-    position = position.after(move)
+  while choose(position, if position.turn == :sun { sun } else { moon }, seed) is some(choice) {
+    position = position.after(choice.move)
   }
 
   position.winner()

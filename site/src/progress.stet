@@ -1,20 +1,88 @@
-// All that the browser keeps between visits.
+// All that the browser keeps between visits, and each way in which that can change.
 import json { Json }
 import ./cast { House }
+import ./opponent { Choice, is_sound }
+import ./position { Move }
 import ./puzzles { Puzzle }
-import ./record { Record }
+import ./record { Record, Rival, Start }
 
 // A puzzle is played on top of the match, which is still there when the puzzle is put away.
-pub data Progress is Json {
-  ongoing: Record = Record {},
-  attempt: Record? = none,
-  solved: List<Puzzle> = [],
+pub type Progress {
+  pub readonly ongoing: Record = Record {},
+  pub readonly attempt: Record? = none,
+  pub readonly solved: List<Puzzle> = [],
 }
+  // Other files can't write these fields, so this covers any change that the page makes to them.
+  claim every pub method {
+    (@ongoing == old @ongoing or may_follow(old @current(), @ongoing))
+      and (@attempt is not some(attempt)
+        or @attempt == old @attempt
+        or may_follow(old @current(), attempt))
+  }
+
+pub Progress is Json
+
+// A record is only ever begun afresh, taken back, or given one more legal move. If that move is the
+// computer's, it's a sound one.
+spec fn may_follow(before: Record, after: Record) -> Bool {
+  position = before.replay().position
+  after.moves.is_empty() or before.taken_back() == after or any move: Move {
+    after == before.with_move(move)
+      and position.is_legal(move)
+      and (before.is_human(position.turn) or is_sound(position, move))
+  }
+}
+
+pub fn Progress.new() -> Progress { Progress {} }
 
 pub fn Progress.current(self) -> Record { @attempt else @ongoing }
 
+pub fn Progress.begin(edit self, start: Start, rival: Rival, seed: u32) {
+  @put(Record { start, rival, seed })
+}
+
+pub fn Progress.leave_puzzle(edit self) { @attempt = none }
+
+// Makes a person's move. Here and below, `seen` is the record that the tab was showing. Another tab
+// may have changed it since, and then nothing is done.
+pub fn Progress.add_move(edit self, seen: Record, move: Move) {
+  spec is_fair =
+    seen.is_human(seen.replay().position.turn) and seen.replay().position.is_legal(move)
+  claim if old @current() == seen and is_fair {
+    @current() == seen.with_move(move)
+  } else {
+    identical(self, old self)
+  }
+
+  position = seen.replay().position
+  if @current() == seen and seen.is_human(position.turn) and position.allows(move) {
+    @put(seen.with_move(move))
+  }
+}
+
+pub fn Progress.add_reply(edit self, seen: Record, choice: Choice) {
+  spec is_due =
+    not seen.is_human(choice.position.turn) and choice.position == seen.replay().position
+  claim if old @current() == seen and is_due {
+    @current() == seen.with_move(choice.move)
+  } else {
+    identical(self, old self)
+  }
+
+  position = seen.replay().position
+  if @current() == seen and not seen.is_human(position.turn) and choice.position == position {
+    @put(seen.with_move(choice.move))
+  }
+}
+
+pub fn Progress.take_back(edit self, seen: Record) {
+  claim if old @current() != seen { identical(self, old self) }
+
+  if @current() == seen and seen.taken_back() is some(earlier) { @put(earlier) }
+}
+
 // Makes this the current record.
-pub fn Progress.put(edit self, record: Record) {
+fn Progress.put(edit self, record: Record) {
   puzzle = record.puzzle() else {
     (@ongoing, @attempt) = (record, none)
     return

@@ -29,7 +29,7 @@ test "following the hints solves each puzzle in time" {
   for puzzle in Puzzle.all {
     var position = puzzle.position()
     for seed in 0..2 * puzzle.turns {
-      position = position.after(opponent.choose(position, :doge, seed) else break)
+      position = position.after(opponent.choose(position, :doge, seed)?.move else break)
     }
 
     expect position.winner() == House.sun

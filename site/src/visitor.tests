@@ -1,14 +1,16 @@
 // Steps and questions that the page tests share.
 import json
 import test_tabs { BrowserTab, css, open_blank_tab, wait }
-import ./progress { Progress }
 import ./record { Record }
+
+// What the browser keeps while this match is going on.
+pub fn saved_text(record: Record) -> Text { "\{\"ongoing\":{json.encode(record)}}" }
 
 // Opens the page with this match saved in the browser.
 pub fn open_match(record: Record) -> BrowserTab {
   tab = open_blank_tab()
   tab.visit("/")
-  tab.store(:local, "progress", json.encode(Progress { ongoing: record }))
+  tab.store(:local, "progress", saved_text(record))
   tab.reload()
   tab
 }
