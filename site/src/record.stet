@@ -25,14 +25,30 @@ pub data Replay { turns: List<Turn>, position: Position }
 
 // Stops at a move that's illegal, as one in a damaged save may be.
 pub fn Record.replay(self) -> Replay {
+  claim result.turns.size <= @moves.size
+    and follows(@opening(), @moves, result.turns, result.position)
+  claim if @moves.get(result.turns.size) is some(next) { not result.position.is_legal(next) }
+
   var position = @opening(), turns = List<Turn>()
-  for move in @moves {
+  for at, move in @moves {
+    invariant turns.size == at and follows(@opening(), @moves, turns, position)
+
     before = copy position
     if not position.play(move) { break }
     turns.push(Turn { before, move })
   }
 
   Replay { turns, position }
+}
+
+// The turns make the first of these moves in order, each where the one before left off.
+spec fn follows(opening: Position, moves: [Move], turns: [Turn], end: Position) -> Bool {
+  (turns.first()?.before else end) == opening and every at in 0..turns.size {
+    turn = turns[at]
+    turn.move == moves[at]
+      and turn.before.is_legal(turn.move)
+      and turn.before.after(turn.move) == (turns.get(at + 1)?.before else end)
+  }
 }
 
 fn Record.opening(self) -> Position {
@@ -54,15 +70,29 @@ pub fn Record.is_out_of_turns(self) -> Bool {
 
 // The record with one more move. Any illegal moves at its end are dropped.
 pub fn Record.with_move(self, move: Move) -> Record {
+  claim result == Record { ..self, moves: result.moves }
+  claim result.moves == @moves[..@replay().turns.size] + [move]
+
   Record { ..self, moves: @replay().turns.map(turn => turn.move) + [move] }
 }
 
 // The record as it was before a person's latest move, or none if nobody has made one.
 pub fn Record.taken_back(self) -> Record? {
+  claim if result is some(earlier) {
+    earlier == Record { ..self, moves: earlier.moves }
+      and earlier.moves.size < @moves.size
+      and earlier.moves == @moves[..earlier.moves.size]
+  }
+
   kept = try @replay().turns.find_last_where(turn => @is_human(turn.before.turn))
   Record { ..self, moves: @moves[..kept] }
 }
 
 pub fn Record.is_human(self, house: House) -> Bool {
+  claim result == match @rival {
+    :computer(_, played) => house == played.rival()
+    :friend => true
+  }
+
   not (@rival is :computer(_, played) and played == house)
 }
