@@ -95,6 +95,18 @@ spec fn pleases_guard(fleet: Fleet, wardrobe: Wardrobe, guest: Guest) -> Bool {
   wardrobe.mask_of(guest).house == guard_of(fleet.square_of(guest).lane)
 }
 
+// The canal never stays stuck. While anyone is on the water, either a gondola can be poled or the
+// guards let one through.
+pub proof fn never_stuck(fleet: Fleet, wardrobe: Wardrobe, afloat: Guest) {
+  require not fleet.has_landed(afloat)
+  claim any guest: Guest {
+    can_be_poled(fleet, wardrobe, guest)
+      or past_guards(fleet, wardrobe, guest) != fleet.square_of(guest)
+  }
+
+  way_is_open(fleet, wardrobe, afloat)
+}
+
 // Whoever is furthest ahead on the water has nobody in the way.
 proof fn way_is_open(fleet: Fleet, wardrobe: Wardrobe, guest: Guest) {
   require not fleet.has_landed(guest)
