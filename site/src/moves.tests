@@ -1,4 +1,3 @@
-import ./canal { Square }
 import ./helpers { random_match }
 
 // Every move that could be written down with a chain of up to four guests, legal or not.

@@ -146,12 +146,12 @@ pub spec fn Position.is_legal(self, move: Move) -> Bool {
   }
 }
 
-spec fn Position.is_pole(self, guest: Guest, to: Square) -> Bool {
+pub spec fn Position.is_pole(self, guest: Guest, to: Square) -> Bool {
   mask = @wardrobe.mask_of(guest)
   mask.house == @turn and @fleet.is_stroke(guest, mask.figure, to)
 }
 
-spec fn Position.is_chain(self, chain: [Guest]) -> Bool {
+pub spec fn Position.is_chain(self, chain: [Guest]) -> Bool {
   2 <= chain.size <= 4
     and not @has_just_traded
     and @wardrobe.mask_of(chain[0]).house == @turn
