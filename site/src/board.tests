@@ -1,0 +1,78 @@
+// A whole match, played by clicks, with the board read back after every turn.
+import random
+import test_tabs { BrowserTab, css, wait }
+import ./cast { House }
+import ./moves { legal_moves }
+import ./position { Move, Position }
+import ./record { Record }
+import ./setup
+import ./visitor { drawn_at, open_match, pick, scores, status }
+
+with test_tabs
+
+fn make_move(tab: BrowserTab, move: Move) {
+  match move {
+    :pole(guest, to) => {
+      pick(tab, guest.name)
+      tab.click(css(".destination[aria-label*='{to.title()}']"))
+    }
+    :trade(chain) => {
+      pick(tab, chain[0].name)
+      tab.click("Pass the mask to {chain[1].title}, in 1 trade")
+      for guest in chain[2..] { pick(tab, guest.name) }
+      tab.click(css("#make-trade"))
+    }
+    :wait => tab.click("Wait a turn")
+  }
+
+  wait(2s)
+}
+
+fn expect_shown(tab: BrowserTab, position: Position) {
+  expect tab.count(css("[data-mask]")) == 8
+  for guest in Guest.all {
+    (square, mask) = (position.square_of(guest), position.mask_of(guest))
+    spot = drawn_at(tab, guest.name)
+    expect drawn_at(tab, mask.name) == spot
+    if square.is_ball() { continue }
+    middle = layout.middle_of(square)
+    expect spot == "{middle.x}px {middle.y}px"
+    expect tab.name_of(css("#guest-{guest.name}"))
+      == "{guest.title} of {guest.house.title}, in the {mask.title()}, on {square.title()}"
+    is_commanded = mask.house == position.turn and position.winner() is none
+    expect (tab.count(css("#guest-{guest.name}.commanded")) == 1) == is_commanded
+  }
+
+  landed = Guest.all.filter(guest => position.square_of(guest).is_ball())
+  expect scores(tab) == House.all.map(house => "{landed.count(guest => guest.house == house)} of 2")
+}
+
+test "every turn shows each mask on its wearer, command by mask and the score by face" {
+  set_time_limit(240s)
+  tab = open_match(Record { rival: :friend })
+  var rng = random.new(30), position = setup.opening(0)
+  while rng.choice(legal_moves(position)) is some(move) {
+    make_move(tab, move)
+    position = position.after(move)
+    expect_shown(tab, position)
+  }
+
+  // With this seed, guests of both houses land in their rival's masks.
+  for house in House.all {
+    expect Guest.all.any(
+      guest => guest.house == house
+        and position.fleet.has_landed(guest)
+        and position.commander_of(guest) != house
+    )
+  }
+
+  expect position.winner() is some(winner) and status(tab) == "{winner.title} wins!"
+}
+
+test "a guest keeps her own house's color under a mask of the other's" {
+  tab = open_match(Record { rival: :friend, moves: [:trade([:chiara, :orso])] })
+  expect drawn_at(tab, "moon_heron") == drawn_at(tab, "chiara")
+  expect tab.count(css("[data-mask=moon_heron] .mask.moon")) == 1
+  expect tab.count(css("[data-guest=chiara] .sun > :is(.gown, .hull)")) == 2
+  expect tab.count(css("[data-guest=orso] .moon > :is(.gown, .hull)")) == 2
+}
