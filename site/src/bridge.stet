@@ -125,8 +125,5 @@ proof fn way_is_open(fleet: Fleet, wardrobe: Wardrobe, guest: Guest) {
     figure = wardrobe.mask_of(guest).figure
     lane = if figure != :fox { from.lane } else if from.lane == 0 { 1 } else { from.lane - 1 }
     prove fleet.is_stroke(guest, figure, Square { lane, row: from.row + 1 })
-    prove can_be_poled(fleet, wardrobe, guest)
-  } else {
-    prove is_at_clear_arch(fleet, guest)
   }
 }

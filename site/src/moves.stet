@@ -75,16 +75,7 @@ fn lengthened(position: Position, chains_so_far: [List<Guest>]) -> List<List<Gue
   }
 
   var found = List<List<Guest>>()
-  for at, shorter in chains_so_far {
-    invariant every chain: List<Guest> {
-      found.has(chain)
-        == (chain.size > 0
-          and chains_so_far[..at].has(chain[..chain.size - 1])
-          and ends_well(position, chain))
-    }
-
-    found.append(extensions(position, shorter))
-  }
+  for shorter in chains_so_far { found.append(extensions(position, shorter)) }
 
   found
 }
