@@ -56,8 +56,8 @@ fn is_jammed(fleet: Fleet, wardrobe: Wardrobe) -> Bool {
 // The square on the far side of this one's arch.
 fn beyond(square: Square) -> Square { Square { lane: square.lane, row: gate_row + 1 } }
 
-// The guards' rule as README.md gives it, for claims to use. It shares no helper with the code
-// above.
+// The guards' rule as README.md gives it, for claims to use. It's kept apart from the code above,
+// so that one slip can't change both.
 pub spec fn past_guards(fleet: Fleet, wardrobe: Wardrobe, guest: Guest) -> Square {
   square = fleet.square_of(guest)
   if is_let_through(fleet, wardrobe, guest) {
@@ -81,7 +81,7 @@ pub spec fn is_at_standstill(fleet: Fleet, wardrobe: Wardrobe) -> Bool {
 }
 
 pub spec fn can_be_poled(fleet: Fleet, wardrobe: Wardrobe, guest: Guest) -> Bool {
-  fleet.has_stroke(guest, wardrobe.mask_of(guest).figure)
+  fleet.has_any_stroke(guest, wardrobe.mask_of(guest).figure)
 }
 
 spec fn is_at_clear_arch(fleet: Fleet, guest: Guest) -> Bool {

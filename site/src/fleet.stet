@@ -92,7 +92,7 @@ pub spec fn Fleet.is_stroke(self, guest: Guest, figure: Figure, to: Square) -> B
   has_shape and not is_blocked and not (from.row <= gate_row < to.row)
 }
 
-pub spec fn Fleet.has_stroke(self, guest: Guest, figure: Figure) -> Bool {
+pub spec fn Fleet.has_any_stroke(self, guest: Guest, figure: Figure) -> Bool {
   opaque
 
   any to: Square { @is_stroke(guest, figure, to) }
@@ -103,7 +103,7 @@ const strokes = [(-2, 1), (-2, 2), (-1, 1), (0, 1), (0, 2), (1, 1), (2, 1), (2, 
 
 pub fn Fleet.destinations(self, guest: Guest, figure: Figure) -> List<Square> {
   claim every to: Square { result.has(to) == @can_pole(guest, figure, to) }
-  claim result.is_empty() == not @has_stroke(guest, figure)
+  claim result.is_empty() == not @has_any_stroke(guest, figure)
 
   from = @square_of(guest)
   var found = List<Square>()

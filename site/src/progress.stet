@@ -76,7 +76,11 @@ pub fn Progress.add_reply(edit self, seen: Record, choice: Choice) {
 }
 
 pub fn Progress.take_back(edit self, seen: Record) {
-  claim if old @current() != seen { identical(self, old self) }
+  claim if old @current() == seen and seen.taken_back() is some(earlier) {
+    @current() == earlier
+  } else {
+    identical(self, old self)
+  }
 
   if @current() == seen and seen.taken_back() is some(earlier) { @put(earlier) }
 }
