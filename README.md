@@ -2,7 +2,7 @@
 
 A board game at a canal masquerade, as a web page of HTML and SVG. Sun and Moon each have four guests, and the first house to land two of its own at the ball wins. The mask decides who commands a guest and how she moves, while the face beneath decides who scores.
 
-Play against three levels of computer or a friend at the same screen, or work through seven puzzles that each teach a trick. The match and the solved puzzles are kept in the browser.
+Play against three levels of computer or a friend at the same screen, or work through seven puzzles that each teach a trick. The match and the solved puzzles are kept in the browser. If another tab has changed the match first, a late move or Undo is dropped, and the page catches up.
 
     stet run --watch    # serves it at http://127.0.0.1:8080
     stet test           # checks the code and runs its tests, some of them in Chromium
@@ -34,23 +34,34 @@ The brief left most of these open, so they're this page's own.
 
 ## What's proved
 
-These hold for every position and every move.
+These hold for every position and every move. The rules of a turn are written out a second time as `spec fn`s, apart from the code, and the code is proved to agree with them.
 
-- **Every guest wears exactly one mask, and no mask is ever created or lost.** A chain leaves its first mask on its last guest, and changes nobody outside it. (wardrobe.stet, position.stet)
-- **Command follows the mask.** While the match goes on, a pole is accepted just when the guest wears a mask of the house to move, and that mask's figure can make the stroke. A trade is only accepted if it starts from such a mask. A refused move changes nothing. (position.stet)
+- **Every guest wears exactly one mask, and no mask is ever created or lost.** A chain leaves its first mask on its last guest, gives each of the others the mask of the guest who comes next, and changes nobody outside it. Only a trade moves a mask. (wardrobe.stet, position.stet)
+- **Command follows the mask.** While the match goes on, a pole is accepted just when the guest wears a mask of the house to move, that mask's figure has the stroke, and the way is clear and isn't under the bridge. The gondola then arrives, and nobody else moves but by the guards. Gondolas never share a square on the water. (fleet.stet, position.stet)
+- **A trade is accepted just when it keeps the limits.** It starts from a mask of the house to move, goes from neighbor to neighbor for up to three trades, and has nobody twice. No guest and no house trades two turns running. A house may wait just when it can neither pole nor trade, and a refused move changes nothing. (canal.stet, position.stet)
+- **After every move, the guards let through just those whom they should:** each gondola at a clear arch that's in the guard's own mask, or in any mask if nothing else could move. (bridge.stet, position.stet)
 - **Scoring follows the face.** A house has won just when two of its own guests are at the ball. Only a pole lands anyone, both houses can't have won, and no move is accepted after a win. (position.stet)
-- **The opponent never makes you the winner while it has a legal move that wouldn't,** at any level. Its move is always legal, and it has one whenever one exists. Its search isn't proved: a small proved check replaces any unsafe proposal. (opponent.stet)
-- **Gondolas never share a square** on the water, and a pole always goes forward, and never under the bridge. The guards only take through a gondola that's in their own house's mask, unless the canal is jammed. (fleet.stet, bridge.stet)
+- **Every match ends with a winner,** however it's played. (ending.stet)
+- **The opponent never lands your second guest while it has a legal move that doesn't,** at any level. So if you've won after its move, you'd have won after any other. Its move is always legal, and it has one until the match is won. That's because each move that the search proposes is checked, and replaced if it's unsafe. The search chooses from just the legal moves, but isn't otherwise proved. (opponent.stet, moves.stet)
+- **Nothing else is saved as the computer's move.** A saved match can only be begun afresh, taken back, or given one more legal move, and on the computer's turn that move keeps the rule above. A valid move or Undo is saved just when the saved match is still the one that its tab saw. (progress.stet)
+- **A saved match is replayed by the rules,** move by move, up to the first that's illegal. (record.stet)
 - **A chain that's planned to a guest** is legal and ends at that guest. That's checked on every call. (planner.stet)
+
+### Where the proofs stop
+
+- They're about calls that return. Nothing proves that the search never panics, or how long it takes.
+- They take the tables of guests and masks in cast.stet as given.
+- They stop short of game.stet and the views. The compiler does keep those from writing a `Progress`'s fields, making a `Choice` or calling the search, but not from replacing the whole save. A save that was edited by hand may hold any legal moves, for either side.
+- A browser has no lock on its storage, so if two tabs save within a few milliseconds, one change may still be lost.
 
 ## What's only tested
 
-- The shape of each stroke, who counts as a neighbor, the limits on trading, when a house has to wait, what counts as a jam, and that the guards do admit those whom they should.
-- That every match ends with a winner, which is tried on random matches.
+- That the 24 deals differ and are mirrored, by trying them all.
+- How far back Undo goes, and when a puzzle is solved or out of turns.
 - That the planner finds a chain whenever there's one, that it's the shortest, and that each suggested trade does what it says.
 - That each puzzle has just one first move that wins in time, by trying every line of play.
 - How well the opponent plays.
-- All of the page itself: what it draws and says, that it asks the opponent and plays its answer, undo, saving, and two tabs at once. Which kind of sound goes with each move is tested, but nobody has listened to them.
+- All of the page itself: what it draws and says, that it asks the opponent at the right level and plays its answer, undo, saving, and two tabs at once, including one that's behind. One whole match is played by clicks, with the masks, command and score read back after every turn. Which kind of sound goes with each move is tested, but nobody has listened to them.
 
 ## The code
 
@@ -58,7 +69,7 @@ It's all in site/src.
 
 | | Files |
 |-|-|
-| The rules | cast, canal, wardrobe, fleet, bridge, position, moves, setup |
+| The rules | cast, canal, wardrobe, fleet, bridge, position, moves, setup, ending |
 | Thinking and explaining | search, opponent, planner, story, puzzles |
 | What's saved | record, progress |
 | The page's state | game, hand, chimes |
