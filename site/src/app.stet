@@ -2,7 +2,10 @@
 import ./advice { Advice }
 import ./board { Board }
 import ./controls { Dialogs, MainMenu, TurnTools }
+import ./speaker { BrowserSpeaker, Speaker }
 import ./status { Chronicle, LatestTurn, Scoreboard }
+
+with Speaker = BrowserSpeaker {}
 
 view Page() {
   <main class="dark" on.keydown={controls.press(event)}>
