@@ -1,10 +1,12 @@
-import test_tabs { open_tab }
+import test_tabs { wait }
 import ./record { Record }
-import ./visitor { open_match, pole }
+import ./setup { square_named }
+import ./visitor { chronicle, open_match, pole }
 
-data FakeSpeaker {}
+data FakeSpeaker { is_blocked: Bool = false }
 
 FakeSpeaker is Speaker {
+  fn is_allowed(self) -> Bool { not @is_blocked }
   fn sound(self, _notes: List<F64>) {}
 }
 
@@ -18,4 +20,11 @@ test "a move is heard, unless the sound is off" with test_tabs, Speaker = FakeSp
   tab.click("Sound off")
   pole(tab, "marco", "c4")
   expect heard() == [notes_of(:stroke), notes_of(:crossing)]
+}
+
+test "a tab that may not make a sound yet doesn't save up its notes"
+    with test_tabs, Speaker = FakeSpeaker { is_blocked: true } {
+  tab = open_match(Record { moves: [:pole(:alba, square_named("a3"))] })
+  wait(3s)
+  expect chronicle(tab).size == 2 and heard().is_empty()
 }

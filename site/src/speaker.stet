@@ -2,6 +2,9 @@
 import browser
 
 pub port Speaker {
+  // A browser allows sound only after a click or a key press in the tab.
+  is_allowed() -> Bool
+
   // Plays these frequencies, one just after another.
   sound(notes: List<F64>)
 }
@@ -9,6 +12,10 @@ pub port Speaker {
 pub data BrowserSpeaker {}
 
 pub BrowserSpeaker is Speaker {
+  fn is_allowed(self) -> Bool {
+    not navigator.supports("userActivation") or navigator.user_activation.has_been_active
+  }
+
   fn sound(self, notes: List<F64>) {
     context = audio_context() else return
     for at, frequency in notes {
@@ -17,7 +24,7 @@ pub BrowserSpeaker is Speaker {
   }
 }
 
-// A browser allows sound only after a click or a key press, so this is made for the first note.
+// This is made for the first note.
 var audio: AudioContext? = none
 
 fn audio_context() -> AudioContext? {
