@@ -7,4 +7,8 @@ limits site
   // The search isn't trusted, so its moves only reach the page through the opponent's check.
   only site/src/opponent may use site/src/search.stet
 
+  // Every note goes through chimes.play, which first asks whether sound is allowed.
+  only site/src/chimes may use site/src/speaker.Speaker.sound
+  only site/src/speaker may use Media
+
 ui site/

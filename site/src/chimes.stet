@@ -19,5 +19,8 @@ fn notes_of(cue: Cue) -> List<F64> {
 }
 
 pub fn play(cue: Cue) {
+  // A browser holds back the notes that it won't play yet, and later lets them all out at once.
+  claim before Speaker.sound(_) { last Speaker.is_allowed returned true }
+
   if not @is_muted { Speaker.sound(notes_of(cue)) }
 }
