@@ -22,5 +22,5 @@ pub fn play(cue: Cue) {
   // A browser holds back the notes that it won't play yet, and later lets them all out at once.
   claim before Speaker.sound(_) { last Speaker.is_allowed returned true }
 
-  if not @is_muted { Speaker.sound(notes_of(cue)) }
+  if not @is_muted and Speaker.is_allowed() { Speaker.sound(notes_of(cue)) }
 }
