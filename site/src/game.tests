@@ -94,3 +94,18 @@ test "Undo doesn't erase moves that it hasn't seen" {
   wait(1s)
   expect saved_match(tab) == theirs and chronicle(tab).size == 3
 }
+
+fn finished_match() -> Record {
+  var kept = Record { rival: :friend }
+  while legal_moves(kept.replay().position).first() is some(move) { kept = kept.with_move(move) }
+  kept
+}
+
+test "Play again doesn't erase the next match, if another tab has begun it" {
+  tab = open_match(finished_match())
+  theirs = Record { rival: :friend, moves: [alba_ahead, livia_ahead] }
+  save_unheard(tab, theirs)
+  tab.click("Play again")
+  wait(1s)
+  expect saved_match(tab) == theirs and chronicle(tab).size == 2
+}
