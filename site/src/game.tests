@@ -1,9 +1,10 @@
 // The computer's part in a match, and what's saved when another tab has got there first.
 import json
 import random
-import test_tabs { BrowserTab, wait }
+import test_tabs { BrowserTab, css, wait }
 import ./cast { House }
 import ./moves { legal_moves }
+import ./puzzles { Puzzle }
 import ./record { Record }
 import ./setup { square_named }
 import ./visitor { chronicle, drawn_at, open_match, pick, pole, saved_text }
@@ -55,9 +56,11 @@ fn save_unheard(tab: BrowserTab, kept: Record) {
   tab.store(:local, "progress", saved_text(kept), is_heard: false)
 }
 
-fn saved_match(tab: BrowserTab) -> Record {
-  json.decode<Progress>(tab.stored(:local, "progress") else "").ongoing
+fn saved_progress(tab: BrowserTab) -> Progress {
+  json.decode<Progress>(tab.stored(:local, "progress") else "")
 }
+
+fn saved_match(tab: BrowserTab) -> Record { saved_progress(tab).ongoing }
 
 test "a pole doesn't replace the move that another tab has just made" {
   tab = open_match(Record { rival: :friend })
@@ -108,4 +111,50 @@ test "Play again doesn't erase the next match, if another tab has begun it" {
   tab.click("Play again")
   wait(1s)
   expect saved_match(tab) == theirs and chronicle(tab).size == 2
+}
+
+// Sun follows the hints, or else wastes its turn on the first move that's legal.
+fn finished_attempt(puzzle: Puzzle, follows_hints: Bool) -> Record {
+  var kept = Record { start: :puzzle(puzzle), rival: :computer(:doge, :moon) }
+  if not follows_hints { kept = kept.with_move(legal_moves(puzzle.position())[0]) }
+  while not kept.is_out_of_turns()
+      and opponent.choose(kept.replay().position, :doge, 0) is some(choice) {
+    kept = kept.with_move(choice.move)
+  }
+
+  kept
+}
+
+// Each way to change what's saved, as a record to start from and the things to click.
+fn ways_to_save() -> List<(Record, List<Text>)> {
+  match_begun = Record { rival: :friend, moves: [alba_ahead] }
+  [
+    (match_begun, [css("#guest-livia"), "Pole to f3"]),
+    (match_begun, [css("#guest-orso"), css("#guest-dario"), "Make the trade"]),
+    (match_begun, ["Undo"]),
+    (match_begun, ["New match", "Deal the masks"]),
+    (match_begun, ["Puzzles", "The loan"]),
+    (finished_match(), ["Play again"]),
+    (Record { start: :puzzle(:loan) }, ["Back to the match"]),
+    (finished_attempt(:win_her_back, follows_hints: false), ["Try again"]),
+    (finished_attempt(:right_guest, follows_hints: true), ["Next puzzle"]),
+  ]
+}
+
+test "a button changes what's saved just when its tab is up to date" {
+  set_time_limit(120s)
+  (shown, clicks) = ways_to_save()[each(0..ways_to_save().size)]
+  tab = open_match(shown)
+  is_behind = each(true, false)
+  if is_behind {
+    ongoing = json.encode(Record { rival: :friend, moves: [dario_ahead] })
+    attempt = json.encode(Record { start: :puzzle(:long_ribbon) })
+    tab.store(:local, "progress", "\{\"ongoing\":{ongoing},\"attempt\":{attempt}}", is_heard: false)
+  }
+
+  before = saved_progress(tab)
+  for target in clicks { tab.click(target) }
+  wait(1s)
+  expect (saved_progress(tab) == before) == is_behind
+  if is_behind { expect tab.is_visible("3. A long ribbon") }
 }

@@ -3,8 +3,11 @@ import json
 import test_tabs { BrowserTab, css, open_blank_tab, wait }
 import ./record { Record }
 
-// What the browser keeps while this match is going on.
-pub fn saved_text(record: Record) -> Text { "\{\"ongoing\":{json.encode(record)}}" }
+// What the browser keeps while this match or puzzle is going on.
+pub fn saved_text(record: Record) -> Text {
+  field = if record.puzzle() is none { "ongoing" } else { "attempt" }
+  "\{\"{field}\":{json.encode(record)}}"
+}
 
 // Opens the page with this match saved in the browser.
 pub fn open_match(record: Record) -> BrowserTab {
