@@ -2,7 +2,7 @@
 
 A board game at a canal masquerade, as a web page of HTML and SVG. Sun and Moon each have four guests, and the first house to land two of its own at the ball wins. The mask decides who commands a guest and how she moves, while the face beneath decides who scores.
 
-Play against three levels of computer or a friend at the same screen, or work through seven puzzles that each teach a trick. The match and the solved puzzles are kept in the browser. If another tab has changed the match first, a late move or Undo is dropped, and the page catches up.
+Play against three levels of computer or a friend at the same screen, or work through seven puzzles that each teach a trick. The match and the solved puzzles are kept in the browser. If another tab has changed the match first, a late move, Undo or fresh start is dropped, and the page catches up.
 
     stet run --watch    # serves it at http://127.0.0.1:8080
     stet test           # checks the code and runs its tests, some of them in Chromium
@@ -43,7 +43,7 @@ These hold for every position and every move. The rules of a turn are written ou
 - **Scoring follows the face.** A house has won just when two of its own guests are at the ball. Only a pole lands anyone, both houses can't have won, and no move is accepted after a win. (position.stet)
 - **Every match ends with a winner,** however it's played. (ending.stet)
 - **The opponent never lands your second guest while it has a legal move that doesn't,** at any level. So if you've won after its move, you'd have won after any other. Its move is always legal, and it has one until the match is won. That's because each move that the search proposes is checked, and replaced if it's unsafe. The search chooses from just the legal moves, but isn't otherwise proved. (opponent.stet, moves.stet)
-- **Nothing else is saved as the computer's move.** A saved match can only be begun afresh, taken back, or given one more legal move, and on the computer's turn that move keeps the rule above. A valid move or Undo is saved just when the saved match is still the one that its tab saw. (progress.stet)
+- **Nothing else is saved as the computer's move.** A saved match can only be begun afresh, taken back, or given one more legal move, and on the computer's turn that move keeps the rule above. A valid move, an Undo or a fresh start is saved just when the saved match is still the one that its tab saw. (progress.stet)
 - **A saved match is replayed by the rules,** move by move, up to the first that's illegal. (record.stet)
 - **A chain that's planned to a guest** is legal and ends at that guest. That's checked on every call. (planner.stet)
 

@@ -6,7 +6,7 @@ import ./opponent { Choice, Level }
 import ./position { Move }
 import ./progress { Progress }
 import ./puzzles { Puzzle }
-import ./record { Rival, Turn }
+import ./record { Rival, Start, Turn }
 import ./scene { Scene, cue_between, scenes_of }
 import ./setup { deals }
 
@@ -48,14 +48,20 @@ pub fn play(move: Move) {
 
 pub fn start(rival: Rival) {
   (deal, seed) = (Random.below(deals), u32(Random.below(1_000_000)))
-  @saved.change(it => it.begin(:deal(deal), rival, seed))
+  begin(:deal(deal), rival, seed)
 }
 
-pub fn start_puzzle(puzzle: Puzzle) {
-  @saved.change(it => it.begin(:puzzle(puzzle), :computer(:doge, :moon), 0))
+pub fn start_puzzle(puzzle: Puzzle) { begin(:puzzle(puzzle), :computer(:doge, :moon), 0) }
+
+fn begin(opening: Start, rival: Rival, seed: u32) {
+  seen = copy @latest
+  @saved.change(it => it.begin(seen, opening, rival, seed))
 }
 
-pub fn leave_puzzle() { @saved.change(it => it.leave_puzzle()) }
+pub fn leave_puzzle() {
+  seen = copy @latest
+  @saved.change(it => it.leave_puzzle(seen))
+}
 
 pub live can_take_back = @latest.taken_back() is not none
 

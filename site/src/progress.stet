@@ -37,14 +37,25 @@ pub fn Progress.new() -> Progress { Progress {} }
 
 pub fn Progress.current(self) -> Record { @attempt else @ongoing }
 
-pub fn Progress.begin(edit self, start: Start, rival: Rival, seed: u32) {
-  @put(Record { start, rival, seed })
+// Starts a match or a puzzle. Here and below, `seen` is the record that the tab was showing.
+// Another tab may have changed it since, and then nothing is done.
+pub fn Progress.begin(edit self, seen: Record, start: Start, rival: Rival, seed: u32) {
+  claim if old @current() == seen {
+    @current() == Record { start, rival, seed }
+  } else {
+    identical(self, old self)
+  }
+
+  if @current() == seen { @put(Record { start, rival, seed }) }
 }
 
-pub fn Progress.leave_puzzle(edit self) { @attempt = none }
+pub fn Progress.leave_puzzle(edit self, seen: Record) {
+  claim if old @current() == seen { @current() == old @ongoing } else { identical(self, old self) }
 
-// Makes a person's move. Here and below, `seen` is the record that the tab was showing. Another tab
-// may have changed it since, and then nothing is done.
+  if @current() == seen { @attempt = none }
+}
+
+// Makes a person's move.
 pub fn Progress.add_move(edit self, seen: Record, move: Move) {
   spec is_fair =
     seen.is_human(seen.replay().position.turn) and seen.replay().position.is_legal(move)
