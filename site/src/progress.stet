@@ -13,24 +13,47 @@ pub type Progress {
   pub readonly solved: List<Puzzle> = [],
 }
   // Other files can't write these fields, so this covers any change that the page makes to them.
-  claim every pub method {
+  claim every pub method except [begin] {
     (@ongoing == old @ongoing or may_follow(old @current(), @ongoing))
       and (@attempt is not some(attempt)
         or @attempt == old @attempt
         or may_follow(old @current(), attempt))
   }
 
+  // The match waits while a puzzle is played, and a puzzle never takes its place.
+  claim every pub method {
+    @ongoing == old @ongoing or (@attempt is none and @ongoing.start is :deal(_))
+  }
+
+  // A puzzle is marked as solved just when it's won in time, and then stays so.
+  claim every pub method {
+    every puzzle: Puzzle {
+      is_won = @attempt is some(attempt) and solves(attempt, puzzle)
+      if old @solved.has(puzzle) or (is_won and @attempt != old @attempt) {
+        @solved.has(puzzle)
+      } else {
+        is_won or not @solved.has(puzzle)
+      }
+    }
+  }
+
 pub Progress is Json
 
-// A record is only ever begun afresh, taken back, or given one more legal move. If that move is the
-// computer's, it's a sound one.
+// Once a record has been begun, it's only ever taken back, or given one more legal move. If that
+// move is the computer's, it's a sound one.
 spec fn may_follow(before: Record, after: Record) -> Bool {
   position = before.replay().position
-  after.moves.is_empty() or before.taken_back() == after or any move: Move {
+  before.taken_back() == after or any move: Move {
     after == before.with_move(move)
       and position.is_legal(move)
       and (before.is_human(position.turn) or is_sound(position, move))
   }
+}
+
+spec fn solves(attempt: Record, puzzle: Puzzle) -> Bool {
+  attempt.start == :puzzle(puzzle)
+    and attempt.replay().position.winner() == House.sun
+    and attempt.replay().turns.size <= 2 * puzzle.turns
 }
 
 pub fn Progress.new() -> Progress { Progress {} }
@@ -41,7 +64,7 @@ pub fn Progress.current(self) -> Record { @attempt else @ongoing }
 // Another tab may have changed it since, and then nothing is done.
 pub fn Progress.begin(edit self, seen: Record, start: Start, rival: Rival, seed: u32) {
   claim if old @current() == seen {
-    @current() == Record { start, rival, seed }
+    @current() == Record { start, rival, seed } and (@attempt is none) == (start is :deal(_))
   } else {
     identical(self, old self)
   }
@@ -104,6 +127,7 @@ fn Progress.put(edit self, record: Record) {
   }
 
   @attempt = record
-  is_solved = record.replay().position.winner() == House.sun
+  replayed = record.replay()
+  is_solved = replayed.position.winner() == House.sun and replayed.turns.size <= 2 * puzzle.turns
   if is_solved and not @solved.has(puzzle) { @solved.push(puzzle) }
 }

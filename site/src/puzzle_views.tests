@@ -77,3 +77,20 @@ test "the match waits while a puzzle is played" {
   tab.click("Back to the match")
   expect chronicle(tab) == before and before.size == 2
 }
+
+test "solving a puzzle keeps the match, and playing matches keeps the puzzle solved" {
+  tab = open_tab("/")
+  pole(tab, "alba", "a3")
+  wait(3s)
+  before = chronicle(tab)
+  open_puzzle(tab, "The right guest")
+  pick(tab, "bruno")
+  tab.click("Land at c7: Sun scores")
+  wait(2s)
+  tab.click("Back to the match")
+  expect chronicle(tab) == before and before.size == 2 and solved_count(tab) == 1
+
+  for button in ["Undo", "New match", "Deal the masks"] { tab.click(button) }
+  tab.reload()
+  expect chronicle(tab).is_empty() and solved_count(tab) == 1
+}
