@@ -45,7 +45,7 @@ These hold for every position and every move. The rules of a turn are written ou
 - **The opponent never lands your second guest while it has a legal move that doesn't,** at any level. So if you've won after its move, you'd have won after any other. Its move is always legal, and it has one until the match is won. That's because each move that the search proposes is checked, and replaced if it's unsafe. The search chooses from just the legal moves, but isn't otherwise proved. (opponent.stet, moves.stet)
 - **Nothing else is saved as the computer's move.** A saved match can only be begun afresh, taken back, or given one more legal move, and on the computer's turn that move keeps the rule above. A valid move, an Undo or a fresh start is saved just when the saved match is still the one that its tab saw. (progress.stet)
 - **A puzzle never takes the place of your match,** which is as you left it when you come back. A puzzle is marked as solved just when it's won within its turns, and then it stays so. (progress.stet)
-- **A saved match is replayed by the rules,** move by move, up to the first that's illegal. (record.stet)
+- **A saved match is replayed by the rules,** move by move, up to the first that's illegal. Undo goes back to just before the latest move that a person made, whenever there's one. (record.stet)
 - **A chain that's planned to a guest** is legal and ends at that guest. That's checked on every call. (planner.stet)
 
 ### Where the proofs stop
@@ -58,7 +58,7 @@ These hold for every position and every move. The rules of a turn are written ou
 ## What's only tested
 
 - That the 24 deals differ and are mirrored, by trying them all.
-- How far back Undo goes, and that play stops when a puzzle is out of turns.
+- That play stops when a puzzle is out of turns.
 - That the planner finds a chain whenever there's one, that it's the shortest, and that each suggested trade does what it says.
 - That each puzzle has just one first move that wins in time, by trying every line of play.
 - How well the opponent plays.

@@ -84,6 +84,16 @@ pub fn Record.taken_back(self) -> Record? {
       and earlier.moves == @moves[..earlier.moves.size]
   }
 
+  // It drops one move of a person's, and nothing else but the computer's reply.
+  spec turns = @replay().turns
+  claim if result is some(earlier) {
+    earlier.moves.size < turns.size and @is_human(turns[earlier.moves.size].before.turn)
+  }
+
+  claim every at in 0..turns.size {
+    not @is_human(turns[at].before.turn) or (result is some(earlier) and at <= earlier.moves.size)
+  }
+
   kept = try @replay().turns.find_last_where(turn => @is_human(turn.before.turn))
   Record { ..self, moves: @moves[..kept] }
 }
