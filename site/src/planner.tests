@@ -52,3 +52,10 @@ test "every idea is legal, and does what it says" (seed: Int) {
     }
   }
 }
+
+test "no chain is planned once the match is won" {
+  won = written(
+    "a7 sun_lion, a6 sun_fox, a1 sun_jester, c1 sun_heron, e1 moon_lion, f1 moon_fox, e3 moon_jester, c3 moon_heron"
+  ).after(:pole(:bruno, setup.square_named("b7")))
+  expect won.winner() is not none and route(won, [:livia], :marco) is none
+}
