@@ -6,7 +6,7 @@ import ./story { Change, Effect }
 
 // The shortest legal chain that goes on from `start` and leaves the mask with `target`.
 pub fn route(position: Position, start: [Guest], target: Guest) -> List<Guest>? {
-  claim if result is some(chain) { position.may_trade(chain) and chain.last() == target }
+  claim if result is some(chain) { position.is_legal(:trade(chain)) and chain.last() == target }
 
   var growing: List<List<Guest>> = [start]
   for _ in 0..max_trades {
