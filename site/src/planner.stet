@@ -12,7 +12,7 @@ pub fn route(position: Position, start: [Guest], target: Guest) -> List<Guest>? 
   for _ in 0..max_trades {
     growing = growing.flat_map(chain => extensions(position, chain))
     for chain in growing {
-      if chain.last() == target and position.may_trade(chain) { return chain }
+      if chain.last() == target and position.allows(:trade(chain)) { return chain }
     }
   }
 
