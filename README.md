@@ -46,7 +46,7 @@ These hold for every position and every move. The rules of a turn are written ou
 - **Nothing else is saved as the computer's move.** A saved match can only be begun afresh, taken back, or given one more legal move, and on the computer's turn that move keeps the rule above. A valid move, an Undo or a fresh start is saved just when the saved match is still the one that its tab saw. (progress.stet)
 - **A puzzle never takes the place of your match,** which is as you left it when you come back. A puzzle is marked as solved just when it's won within its turns, and then it stays so. (progress.stet)
 - **A saved match is replayed by the rules,** move by move, up to the first that's illegal. Undo goes back to just before the latest move that a person made, whenever there's one. (record.stet)
-- **A chain that's planned to a guest** is legal and ends at that guest. That's checked on every call. (planner.stet)
+- **A chain that's planned to a guest** is legal, goes on from the guests that you've picked, and ends at that guest. Its legality and its end are checked on every call. (planner.stet)
 
 ### Where the proofs stop
 

@@ -7,9 +7,12 @@ import ./story { Change, Effect }
 // The shortest legal chain that goes on from `start` and leaves the mask with `target`.
 pub fn route(position: Position, start: [Guest], target: Guest) -> List<Guest>? {
   claim if result is some(chain) { position.is_legal(:trade(chain)) and chain.last() == target }
+  claim if result is some(chain) { chain.size > start.size and chain[..start.size] == start }
 
   var growing: List<List<Guest>> = [start]
   for _ in 0..max_trades {
+    invariant every chain in growing { chain.size >= start.size and chain[..start.size] == start }
+
     growing = growing.flat_map(chain => extensions(position, chain))
     for chain in growing {
       if chain.last() == target and position.allows(:trade(chain)) { return chain }
