@@ -120,6 +120,14 @@ test "a turn can be played and undone from the keyboard" {
   expect chronicle(tab).is_empty()
 }
 
+test "holding U down takes back just one move" {
+  tab = open_match(match_point())
+  tab.key_down("u")
+  for _ in 0..20 { tab.key_repeat("u") }
+  tab.key_up("u")
+  expect chronicle(tab).size == 9
+}
+
 test "keys do nothing to the match behind a dialog" {
   tab = open_match(match_point())
   tab.press("?")
