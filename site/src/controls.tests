@@ -128,6 +128,17 @@ test "holding U down takes back just one move" {
   expect chronicle(tab).size == 9
 }
 
+test "holding any shortcut down does no more than pressing it" {
+  key = commands[each(0..commands.size)].keys
+  tab = open_match(match_point())
+  tab.key_down(key)
+  wait(1s)
+  pressed_once = tab.screen()
+  for _ in 0..3 { tab.key_repeat(key) }
+  wait(1s)
+  expect tab.screen() == pressed_once
+}
+
 test "keys do nothing to the match behind a dialog" {
   tab = open_match(match_point())
   tab.press("?")
