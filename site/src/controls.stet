@@ -25,6 +25,9 @@ var listener = shortcuts.Listener()
 
 pub fn press(event: KeyEvent) {
   chosen = @listener.press(event, commands) else return
+
+  // There's no Redo, so a key that's held down counts once.
+  if event.repeat { return }
   match chosen {
     :open(dialog) => @open = dialog
     :undo => game.take_back()
