@@ -1,5 +1,5 @@
 // The signs and diagrams that someone would plan a move by.
-import test_tabs { css, open_tab }
+import test_tabs { css, open_tab, wait }
 import ./record { Record }
 import ./visitor { open_match, pick, pole }
 
@@ -18,6 +18,14 @@ test "a square at the bridge shows what its guard will say" {
   tab = open_tab("/")
   pick(tab, "bruno")
   expect tab.attribute(css(".guard-sign"), "title") == "The guard admits this mask"
+}
+
+test "what a guard will say can be read without a mouse" {
+  tab = open_tab("/")
+  tab.press_in(css("#guest-bruno"), "enter")
+  tab.focus("Pole to d4")
+  wait(1s)
+  expect tab.screen().contains("The guard admits this mask")
 }
 
 test "a gondola at the wrong arch is warned, and then told why it's stuck" {
