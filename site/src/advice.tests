@@ -1,5 +1,7 @@
 // The signs and diagrams that someone would plan a move by.
+import random
 import test_tabs { css, open_tab, wait }
+import ./moves { legal_moves }
 import ./record { Record }
 import ./visitor { open_match, pick, pole }
 
@@ -26,6 +28,32 @@ test "what a guard will say can be read without a mouse" {
   tab.focus("Pole to d4")
   wait(1s)
   expect tab.screen().contains("The guard admits this mask")
+}
+
+test "whatever hovering would say is on the guest's card too, all through a match" {
+  set_time_limit(120s)
+  var rng = random.new(3), record = Record { rival: :friend }, warnings = Set<Text>()
+  while rng.choice(legal_moves(record.replay().position)) is some(move) {
+    if move is :pole(guest, _) {
+      tab = open_match(record)
+      pick(tab, guest.name)
+      at_bridge = record.replay().position.destinations(guest).filter(square => square.row == 3)
+      expect tab.count(css("main [title]")) == at_bridge.size
+      sentences = tab.texts(css(".guest-card p")).join("").split('.').list().map(part => Text(part))
+      for square in at_bridge {
+        tip = tab.attribute(css("[aria-label='Pole to {square.title()}'] [title]"), "title") else ""
+        expect sentences.filter(sentence => sentence.contains(square.title())) is [sentence]
+          and sentence.contains(tip)
+        warnings.add(tip)
+      }
+
+      tab.close()
+    }
+
+    record = record.with_move(move)
+  }
+
+  expect warnings.size == 2
 }
 
 test "a gondola at the wrong arch is warned, and then told why it's stuck" {
