@@ -4,7 +4,7 @@ import ./cast { Guest }
 import ./figures { Portrait }
 import ./game
 import ./hand
-import ./legend { Legend, Strokes, stroke_words }
+import ./legend { Legend, Strokes, guard_words, stroke_words }
 import ./planner
 import ./puzzle_views { PuzzleCard }
 import ./story
@@ -73,7 +73,7 @@ view GuestCard(guest: Guest) {
 
 fn options_for(guest: Guest) -> Text {
   if not hand.is_commanded(guest) { return "Your rival moves this gondola." }
-  "{poling_note(guest)} {trading_note(guest)}"
+  ([poling_note(guest)] + guard_notes(guest) + [Text(trading_note(guest))]).join(" ")
 }
 
 fn poling_note(guest: Guest) -> Text {
@@ -83,6 +83,21 @@ fn poling_note(guest: Guest) -> Text {
   if square.row != canal.gate_row { return "This gondola is hemmed in." }
   if guard == game.position.turn { return "The far side of the arch is blocked." }
   "This guard admits only {guard.title} masks."
+}
+
+// Puts the signs on the lit squares into words.
+fn guard_notes(guest: Guest) -> List<Text> {
+  at_bridge = game.position.destinations(guest).filter(square => square.row == canal.gate_row)
+  var notes = List<Text>()
+  for is_welcome in [true, false] {
+    squares =
+      at_bridge.filter(square => (canal.guard_of(square.lane) == game.position.turn) == is_welcome)
+    if squares.is_empty() { continue }
+    names = squares.map(square => square.title()).join(" or ")
+    notes.push("{guard_words(is_welcome)} at {names}.")
+  }
+
+  notes
 }
 
 fn trading_note(guest: Guest) -> Str {

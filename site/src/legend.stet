@@ -1,4 +1,4 @@
-// How each figure moves, in words and as a diagram.
+// How each figure moves, in words and as a diagram, and what a guard says to a mask.
 import ./canal { has_stroke }
 import ./cast { Figure, House, Mask }
 import ./figures { Disguise }
@@ -8,6 +8,10 @@ pub table stroke_words(figure: Figure) -> Str {
   :fox    => "One or two squares diagonally ahead."
   :jester => "One square ahead, straight or diagonally."
   :heron  => "One row ahead, straight or two lanes aside."
+}
+
+pub fn guard_words(is_welcome: Bool) -> Str {
+  if is_welcome { "The guard admits this mask" } else { "The guard bars this mask" }
 }
 
 pub view Legend(house: House) {

@@ -5,6 +5,7 @@ import ./cast { Guest }
 import ./game
 import ./hand
 import ./layout { Point }
+import ./legend { guard_words }
 import ./opponent { hands_over }
 import ./position { Move }
 
@@ -92,10 +93,7 @@ view Destination(guest: Guest, square: Square) {
 }
 
 view GuardSign(is_welcome: Bool) {
-  <i
-    class="guard-sign"
-    title={if is_welcome { "The guard admits this mask" } else { "The guard bars this mask" }}
-  >
+  <i class="guard-sign" title={guard_words(is_welcome)}>
     <Icon name={if is_welcome { icons.chevrons_up } else { icons.ban }}/>
   </i>
 }
