@@ -46,6 +46,29 @@ test "even the weaker levels take a win that's there" (seed: u8) {
   }
 }
 
+// Whether the rival has won after this move, or can win with its reply.
+fn lets_rival_win(position: Position, move: Move) -> Bool {
+  (next, rival) = (position.after(move), position.turn.rival())
+  next.winner() == rival or legal_moves(next).any(reply => next.after(reply).winner() == rival)
+}
+
+test "no level lets you win with your next move, if it could stop that" {
+  set_time_limit(120s)
+  level = each(Level.novice, :courtier, :doge)
+  var tried = 0
+  for seed in 0..if level == :doge { 4 } else { 60 } {
+    for position in random_match(seed) {
+      moves = legal_moves(position)
+      if not (0 < moves.count(move => lets_rival_win(position, move)) < moves.size) { continue }
+      tried += 1
+      expect choose(position, level, seed) is some(choice)
+        and not lets_rival_win(position, choice.move)
+    }
+  }
+
+  expect tried > 0
+}
+
 fn winner_between(sun: Level, moon: Level, seed: Int) -> House? {
   var position = opening(seed % 24)
   while choose(position, if position.turn == :sun { sun } else { moon }, seed) is some(choice) {
