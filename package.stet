@@ -7,6 +7,9 @@ limits site
   // The search isn't trusted, so its moves only reach the page through the opponent's check.
   only site/src/opponent may use site/src/search.stet
 
+  // No view can open the save for itself, and go around Progress.
+  only site/src/game, site/src/chimes may use Storage
+
   // Every note goes through chimes.play, which first asks whether sound is allowed.
   only site/src/chimes may use site/src/speaker.Speaker.sound
   only site/src/speaker may use Media
