@@ -42,7 +42,7 @@ These hold for every position and every move. The rules of a turn are written ou
 - **After every move, the guards let through just those whom they should:** each gondola at a clear arch that's in the guard's own mask, or in any mask if nothing else could move. (bridge.stet, position.stet)
 - **Scoring follows the face.** A house has won just when two of its own guests are at the ball. Only a pole lands anyone, both houses can't have won, and no move is accepted after a win. (position.stet)
 - **Every match ends with a winner,** however it's played. (ending.stet)
-- **The opponent never lands your second guest while it has a legal move that doesn't,** at any level. So if you've won after its move, you'd have won after any other. Its move is always legal, and it has one until the match is won. That's because each move that the search proposes is checked, and replaced if it's unsafe. The search chooses from just the legal moves, but isn't otherwise proved. (opponent.stet, moves.stet)
+- **The opponent never lands your second guest while it has a legal move that doesn't,** at any level. So if you've won after its move, you'd have won after any other. Its move is always legal, and it has one until the match is won. That's because each move that the search proposes is checked, and replaced if it's unsafe. The search chooses from just the legal moves and never panics, but how well it chooses isn't proved. (opponent.stet, search.stet, moves.stet)
 - **Nothing else is saved as the computer's move.** A saved match can only be begun afresh, taken back, or given one more legal move, and on the computer's turn that move keeps the rule above. A valid move, an Undo or a fresh start is saved just when the saved match is still the one that its tab saw. (progress.stet)
 - **A puzzle never takes the place of your match,** which is as you left it when you come back. A puzzle is marked as solved just when it's won within its turns, and then it stays so. (progress.stet)
 - **A saved match is replayed by the rules,** move by move, up to the first that's illegal. Undo goes back to just before the latest move that a person made, whenever there's one. (record.stet)
@@ -50,7 +50,7 @@ These hold for every position and every move. The rules of a turn are written ou
 
 ### Where the proofs stop
 
-- They're about calls that return. Nothing proves that the search never panics, or how long it takes.
+- Apart from that one about the search, they're about calls that return. Nothing proves how long the search takes, or that the stack has room for its eight turns.
 - They take the tables of guests and masks in cast.stet as given.
 - They stop short of game.stet and the views. The compiler does keep those from writing a `Progress`'s fields, making a `Choice` or calling the search, but not from replacing the whole save. A save that was edited by hand may hold any legal moves, for either side.
 - A browser has no lock on its storage, so if two tabs save within a few milliseconds, one change may still be lost.
@@ -61,7 +61,7 @@ These hold for every position and every move. The rules of a turn are written ou
 - That play stops when a puzzle is out of turns.
 - That the planner finds a chain whenever there's one, that it's the shortest, and that each suggested trade does what it says.
 - That each puzzle has just one first move that wins in time, by trying every line of play.
-- How well the opponent plays.
+- How well the opponent plays, including that no level lets you win with your next move if it could stop that.
 - All of the page itself: what it draws and says, that it asks the opponent at the right level and plays its answer, undo, saving, and two tabs at once, including one that's behind. One whole match is played by clicks, with the masks, command and score read back after every turn. Which kind of sound goes with each move is tested, but nobody has listened to them.
 
 ## The code

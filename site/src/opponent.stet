@@ -26,6 +26,9 @@ pub fn choose(position: Position, level: Level, seed: Int) -> Choice? {
   claim (result is none) == (position.winner() is not none)
   claim if result is some(choice) { identical(choice.position, position) }
 
+  // A panic would leave the computer thinking forever. The search recurs only to a level's depth.
+  claim never panics except ["deep recursion"]
+
   proposed = search.best_move(position, level.depth, level.blur, budget, seed)
   Choice { position, move: try safeguard(position, proposed) }
 }

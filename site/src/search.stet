@@ -1,4 +1,4 @@
-// Looks ahead for a good move. Nothing here is trusted: opponent.stet checks what it proposes.
+// Looks ahead for a good move. Its choice isn't trusted: opponent.stet checks what it proposes.
 import random
 import ./canal { Square, ball_row, gate_row, guard_of, lanes }
 import ./cast { Guest, House }
@@ -9,21 +9,30 @@ import ./position { Move, Position }
 const victory = 10_000
 const unbounded = 2 * victory
 
+// These limits keep every sum in the search small, and a late win worth less than `unbounded`.
+pub type Depth = Int where 0 <= it <= 40
+pub type Blur = Int where 0 <= it < 200
+type Worth = Int where -2 * unbounded <= it <= 2 * unbounded
+
 // Looks up to `depth` turns ahead, but gives up a depth once it has seen `budget` positions. Each
 // move's worth is blurred by up to `blur` points, which gives variety, and a weak player mistakes.
-pub fn best_move(position: Position, depth: Int, blur: Int, budget: Int, seed: Int) -> Move? {
+pub fn best_move(position: Position, depth: Depth, blur: Blur, budget: Size, seed: Int) -> Move? {
+  claim never panics except ["deep recursion"]
+
   var rng = random.new(seed)
   var candidates = legal_moves(position).map(move => Candidate { move, luck: rng.below(blur + 1) })
   var search = Search { budget }
   for turns in 1..=depth {
+    invariant every candidate in candidates { position.is_legal(candidate.move) }
+
     candidates = search.rank(position, candidates, turns) else break
   }
 
   candidates.first()?.move
 }
 
-data Candidate { move: Move, luck: Int }
-data Search { budget: Int }
+data Candidate { move: Move, luck: Blur }
+data Search { budget: Size }
 
 // Brings the best candidate to the front, where the next depth will try it first. Returns none if
 // the budget runs out.
@@ -31,10 +40,18 @@ fn Search.rank(
   edit self,
   position: Position,
   candidates: [Candidate],
-  depth: Int,
+  depth: Depth,
 ) -> List<Candidate>? {
+  proved require depth > 0 and every candidate in candidates { position.is_legal(candidate.move) }
+  claim never panics except ["deep recursion"]
+  claim if result is some(ranked) {
+    every candidate in ranked { position.is_legal(candidate.move) }
+  }
+
   var ranked = List<Candidate>(), best = -unbounded
   for candidate in candidates {
+    invariant -unbounded <= best <= 2 * unbounded
+
     next = position.after(candidate.move)
     worth = candidate.luck - @worth(next, depth - 1, -unbounded, candidate.luck - best)
     if @budget <= 0 { return none }
@@ -47,8 +64,11 @@ fn Search.rank(
 
 // What the position is worth to the house that's to move, by alpha-beta search. An answer outside
 // `low` to `high` may be inexact.
-fn Search.worth(edit self, position: Position, depth: Int, low: Int, high: Int) -> Int {
-  @budget -= 1
+fn Search.worth(edit self, position: Position, depth: Depth, low: Worth, high: Worth) -> Worth {
+  claim never panics except ["deep recursion"]
+  claim result >= min(low, -unbounded)
+
+  if @budget > 0 { @budget -= 1 }
   if position.winner() is some(winner) {
     // A win is better the sooner it comes, by more than any blur can hide.
     worth = victory + 200 * depth
@@ -67,6 +87,8 @@ fn Search.worth(edit self, position: Position, depth: Int, low: Int, high: Int) 
 
 // The search is quickest when it tries good moves early.
 fn most_forward_first(position: Position) -> List<Move> {
+  claim every move in result { position.is_legal(move) }
+
   legal_moves(position).sorted_by(move => match move {
     :pole(guest, to) => if guest.house == position.turn { -to.row } else { to.row + 4 }
     :trade(chain) => chain.size - 2
@@ -87,6 +109,8 @@ fn work_left(position: Position, house: House) -> Int {
 
 // Roughly how far a guest is from the ball, in tenths of a turn.
 fn distance(position: Position, guest: Guest) -> Int {
+  claim -10 <= result <= 100
+
   (square, mask) = (position.square_of(guest), position.mask_of(guest))
   if square.is_ball() { return -10 }
   per_row = if mask.figure is :lion | :fox { 7 } else { 10 }
