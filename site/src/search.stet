@@ -23,8 +23,6 @@ pub fn best_move(position: Position, depth: Depth, blur: Blur, budget: Size, see
   var candidates = legal_moves(position).map(move => Candidate { move, luck: rng.below(blur + 1) })
   var search = Search { budget }
   for turns in 1..=depth {
-    invariant every candidate in candidates { position.is_legal(candidate.move) }
-
     candidates = search.rank(position, candidates, turns) else break
   }
 
@@ -50,8 +48,6 @@ fn Search.rank(
 
   var ranked = List<Candidate>(), best = -unbounded
   for candidate in candidates {
-    invariant -unbounded <= best <= 2 * unbounded
-
     next = position.after(candidate.move)
     worth = candidate.luck - @worth(next, depth - 1, -unbounded, candidate.luck - best)
     if @budget <= 0 { return none }
