@@ -11,9 +11,11 @@ Play against three levels of computer or a friend at the same screen, or work th
 
 It's written in Stet, whose pages are experimental. It has only been tried in Chromium.
 
-## An open question
+## Open questions
 
-The brief says that the opponent never lands a guest who would "hand you the match" while it has a safe alternative. That's taken to mean your second guest. It may still land your first, or make a move that lets you win later.
+**Does "hand you the match" cover your first guest too?** The brief says that the opponent never lands such a guest while it has a safe alternative. That's taken to mean your second guest. The weaker levels can still lose a won match by landing your first, when the loss is further off than they look. In endgames from random play that were solved exactly, the Novice did so in 2 of 563 such landings, the Courtier in 4 of 854, and the Doge in none of 232. To rule that out, every level would have to solve the endgame before landing one of your guests.
+
+**Should New match ask first, and should there be a Redo?** Dealing the masks replaces the match under way, even one that's waiting behind a puzzle, and neither that nor an Undo can be reversed.
 
 ## Using it
 
@@ -43,16 +45,17 @@ These hold for every position and every move. The rules of a turn are written ou
 - **Scoring follows the face.** A house has won just when two of its own guests are at the ball. Only a pole lands anyone, both houses can't have won, and no move is accepted after a win. (position.stet)
 - **Every match ends with a winner,** however it's played. (ending.stet)
 - **The opponent never lands your second guest while it has a legal move that doesn't,** at any level. So if you've won after its move, you'd have won after any other. Its move is always legal, and it has one until the match is won. That's because each move that the search proposes is checked, and replaced if it's unsafe. The search chooses from just the legal moves and never panics, but how well it chooses isn't proved. (opponent.stet, search.stet, moves.stet)
-- **Nothing else is saved as the computer's move.** A saved match can only be begun afresh, taken back, or given one more legal move, and on the computer's turn that move keeps the rule above. A valid move, an Undo or a fresh start is saved just when the saved match is still the one that its tab saw. (progress.stet)
+- **Nothing else is saved as the computer's move.** A saved match can only be begun afresh, taken back, or given one more legal move, and on the computer's turn that move keeps the rule above. A valid move, an Undo or a fresh start is saved just when the match or puzzle in play is still the one that its tab saw. (progress.stet)
 - **A puzzle never takes the place of your match,** which is as you left it when you come back. A puzzle is marked as solved just when it's won within its turns, and then it stays so. (progress.stet)
 - **A saved match is replayed by the rules,** move by move, up to the first that's illegal. Undo goes back to just before the latest move that a person made, whenever there's one. (record.stet)
 - **A chain that's planned to a guest** is legal, goes on from the guests that you've picked, and ends at that guest. Its legality and its end are checked on every call. (planner.stet)
+- **No note is played until the browser says that it allows sound,** so none is held back to come out later. The code that asks the browser has only been tried by hand. (chimes.stet)
 
 ### Where the proofs stop
 
 - Apart from that one about the search, they're about calls that return. Nothing proves how long the search takes, or that the stack has room for its eight turns.
 - They take the tables of guests and masks in cast.stet as given.
-- They stop short of game.stet and the views. The compiler does keep those from writing a `Progress`'s fields, making a `Choice` or calling the search, but not from replacing the whole save. A save that was edited by hand may hold any legal moves, for either side.
+- They stop short of game.stet and the views. The compiler does keep those from writing a `Progress`'s fields, making a `Choice` or calling the search, and keeps the views from the browser's storage. game.stet or chimes.stet could still replace the whole save. A save that was edited by hand may hold any legal moves, for either side.
 - A browser has no lock on its storage, so if two tabs save within a few milliseconds, one change may still be lost.
 
 ## What's only tested
@@ -62,7 +65,7 @@ These hold for every position and every move. The rules of a turn are written ou
 - That the planner finds a chain whenever there's one, that it's the shortest, and that each suggested trade does what it says.
 - That each puzzle has just one first move that wins in time, by trying every line of play.
 - How well the opponent plays, including that no level lets you win with your next move if it could stop that.
-- All of the page itself: what it draws and says, that it asks the opponent at the right level and plays its answer, undo, saving, and two tabs at once, including one that's behind. One whole match is played by clicks, with the masks, command and score read back after every turn. Which kind of sound goes with each move is tested, but nobody has listened to them.
+- All of the page itself: what it draws and says, that it asks the opponent at the right level and plays its answer, undo, saving, and two tabs at once, including one that's behind. One whole match is played by clicks, with the masks, command and score read back after every turn. Which kind of sound goes with each move is tested, as is turning them off, but nobody has listened to them.
 
 ## The code
 
@@ -73,8 +76,8 @@ It's all in site/src.
 | The rules | cast, canal, wardrobe, fleet, bridge, position, moves, setup, ending |
 | Thinking and explaining | search, opponent, planner, story, puzzles |
 | What's saved | record, progress |
-| The page's state | game, hand, chimes |
+| The page's state | game, hand, chimes, speaker |
 | The picture | layout, scene, scenery, figures, marks, board, targets, finale |
 | Around it | app, status, advice, legend, controls, new_match, puzzle_views, rules_sheet |
 
-The page uses Stet's look, icons, dialogs and shortcuts. It leaves extra/undo, because a match is saved as its moves, so Undo just drops the last ones and still works after a reload. It leaves toasts and tooltips, because what happened stays in the chronicle, and a guest's details are in a card that a finger can open too.
+The page uses Stet's look, icons, dialogs and shortcuts. It leaves extra/undo, because a match is saved as its moves, so Undo just drops the last ones and still works after a reload. It leaves toasts and tooltips, because what happened stays in the chronicle, and a guest's details, with what each guard will say to her, are in a card that a finger or a key can open too.

@@ -3,7 +3,7 @@ import ./canal { guard_of }
 import ./cast { Guest }
 import ./position { Move, Position }
 
-// These are in the order that they happen in a turn.
+// These are in the order that they're told.
 pub type Change = lent | regained | waved_through | let_through | landed
 pub data Effect { guest: Guest, change: Change }
 
