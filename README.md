@@ -11,12 +11,6 @@ Play against three levels of computer or a friend at the same screen, or work th
 
 It's written in Stet, whose pages are experimental. It has only been tried in Chromium.
 
-## Open questions
-
-**Does "hand you the match" cover your first guest too?** The brief says that the opponent never lands such a guest while it has a safe alternative. That's taken to mean your second guest. The weaker levels can still lose a won match by landing your first, when the loss is further off than they look. In endgames from random play that were solved exactly, the Novice did so in 2 of 563 such landings, the Courtier in 4 of 854, and the Doge in none of 232. To rule that out, every level would have to solve the endgame before landing one of your guests.
-
-**Should New match ask first, and should there be a Redo?** Dealing the masks replaces the match under way, even one that's waiting behind a puzzle, and neither that nor an Undo can be reversed.
-
 ## Using it
 
 Pick anyone in one of your masks. Then pick a lit square to pole there, or a pink badge to plan a trade. The page finds the shortest chain of trades to that guest, and shows who would wear what before you confirm. Click more guests to lengthen the chain, or one that's in it to shorten it. "Trades to consider" lists chains that would win back a guest, get one past a guard, or take one of your rival's. Pick a rival's gondola to see where it could go.
@@ -33,6 +27,24 @@ The brief left most of these open, so they're this page's own.
 - **The bridge** can't be poled under. After each turn, a guard lets through the gondola at his arch if its mask is of his house and the far side is clear. Each house starts below its rival's arches. If nothing in the canal could move, the guards let everyone through.
 - **Landing** scores for the guest's own house, whoever poled her, and her mask stays with her at the ball.
 - **The deal** shuffles the four figures at each new match, and gives both houses the same, mirrored. Sun moves first.
+- **The computer never hands you the match** while it has another move. That means landing your second guest. It may land your first.
+- **There's no Redo.** New match asks no second question, but its dialog says when dealing will replace an unfinished match, even one behind a puzzle. A match in which nobody has moved doesn't count.
+
+### Slips and advice
+
+- **A sure win** is one that comes within the next seven turns, counting both houses' turns and waits, however the rival plays.
+- **A slip** is a move that leaves the rival the winner or with a sure win, when another legal move would not. Any legal move may still be made, with no warning.
+- **Once a match is won,** and not before, the chronicle marks every slip by either house. The position before a slip names and draws it, with a move that wasn't one. "See where it turned" goes to the position before the loser's last slip, and if there was none, the finale says so.
+- **"Trades to consider"** lists no slip, and no trade after which a player who had a sure win has none. Each aim gets the shortest chain that's left, or is left out, and each entry names the player's own guests whom it lends away. A chain that serves several aims is listed once, and there are at most three entries.
+- **A hint** starts a quickest sure win if there is one. If every move leaves the rival the winner or with a sure win, it holds out longest. Otherwise it's no slip. It says which of these it is, and in the last case what the move does for the player.
+- **Nothing is shown until it's certain,** and the page goes on working meanwhile.
+- **Puzzles aren't judged.** They have no marks and no "Play on from here", and their hint is the Doge's move.
+
+### Looking back
+
+- **Picking a turn** in the chronicle shows the board and the score as they were after it. Back and Forward step between the opening and the present, and the latest turn is the present. No move or hint is allowed in the past.
+- **The computer's reply** leaves the view alone, whichever tab saves it. Any other change to the match returns to the present, as does a reload.
+- **"Play on from here"** makes the shown position the match, with the same rival and houses, and drops the later turns. It asks first if the match is unfinished, and it's dropped if another tab has changed the match first.
 
 ## What's proved
 
