@@ -17,7 +17,7 @@ pub fn legal_moves(position: Position) -> List<Move> {
   if found.is_empty() { [:wait] } else { found }
 }
 
-fn poles(position: Position) -> List<Move> {
+pub fn poles(position: Position) -> List<Move> {
   claim every move: Move {
     result.has(move) == (move is :pole(guest, to) and position.is_pole(guest, to))
   }

@@ -1,0 +1,69 @@
+// Four matches between friends whose slips and sure wins were worked out apart from this program.
+import ./cast { Figure, Guest }
+import ./position { Move, Position }
+import ./record { Record }
+import ./setup { deals, opening, square_named }
+
+// Moon wins, and Sun's turn 7 is the only slip.
+pub const match_a = written_match(
+  [:jester, :fox, :lion, :heron],
+  "Dario → Chiara → Nives → Marco, Orso b3, Bruno d4, Livia → Marco → Nives → Dario, Bruno f7, Marco c4, Nives → Dario, Marco e7, Dario c3, Orso b4, Livia f2, Orso b6, Livia d3, Orso d7",
+)
+
+// Sun wins, and Moon's turn 8 is the only slip.
+pub const match_b = written_match(
+  [:lion, :fox, :jester, :heron],
+  "Chiara → Nives → Marco, Orso b3, Bruno d4, Livia → Marco → Nives, Bruno b7, Marco c4, Dario e3, Marco e7, Dario e4, Chiara → Nives, Dario e6, Chiara c3, Dario e7",
+)
+
+// It's unfinished. Turn 7 is a slip, and Moon has a sure win in five turns.
+pub const match_c = written_match(
+  [:jester, :fox, :lion, :heron],
+  "Dario → Chiara → Nives → Orso, Marco c4, Bruno d4, Marco a7, Dario → Chiara, Nives b2, Bruno f7",
+)
+
+// Moon wins, and nobody slips.
+pub const match_d = written_match(
+  [:lion, :jester, :heron, :fox],
+  "Dario → Orso → Chiara → Bruno, Marco d3, Bruno d4, Marco c4, Bruno b7, Nives → Orso → Dario, Alba a3, Orso b4, Alba a4, Orso d7, Chiara d2, Marco d6, Nives → Dario, Marco e7",
+)
+
+// The figures are those dealt to Alba, Bruno, Chiara and Dario.
+fn written_match(figures: [Figure], moves: Str) -> Record {
+  for deal in 0..deals {
+    if Guest.all[..4].map(guest => opening(deal).mask_of(guest).figure) != figures { continue }
+    return Record {
+      start: :deal(deal),
+      rival: :friend,
+      moves: moves.split(',').list().map(written_move),
+    }
+  }
+
+  panic("no deal has those figures")
+}
+
+// Reads a pole such as "Orso b3", or a chain such as "Nives → Dario".
+pub fn written_move(text: Str) -> Move {
+  if text.words().list() is [guest, square] {
+    return :pole(guest_named(guest), square_named(square))
+  }
+
+  :trade(text.split_text("→").list().map(guest_named))
+}
+
+fn guest_named(name: Str) -> Guest {
+  Guest.from_name(name.trim().lower_ascii()) else panic("there's no such guest")
+}
+
+// The match with only its first turns played.
+pub fn only(record: Record, turns: Int) -> Record {
+  Record { ..record, moves: record.moves[..turns] }
+}
+
+pub fn after_turn(record: Record, turn: Int) -> Position { only(record, turn).replay().position }
+
+test "every move of the four matches is legal" {
+  for record in [match_a, match_b, match_c, match_d] {
+    expect record.replay().turns.size == record.moves.size
+  }
+}
