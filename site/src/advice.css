@@ -32,3 +32,4 @@ section { display: grid; gap: 0.4rem }
 }
 
 .ideas button:hover, .ideas button[aria-pressed="true"] { border-color: var(--ribbon); background: var(--panel) }
+.cost { display: block; color: var(--ribbon) }

@@ -4,8 +4,10 @@ import ./cast { Guest }
 import ./figures { Portrait }
 import ./game
 import ./hand
+import ./judging { judge }
 import ./legend { Legend, Strokes, guard_words, stroke_words }
-import ./planner
+import ./planner { Idea }
+import ./position { Position }
 import ./puzzle_views { PuzzleCard }
 import ./story
 
@@ -127,7 +129,22 @@ view TradePlan() {
 }
 
 view Ideas() {
-  live ideas = planner.ideas(game.position)
+  var weighed: (Position, List<Idea>)? = none
+
+  // What was found for another position is never shown.
+  live ideas: List<Idea> = if @weighed is some((asked, found)) and asked == game.position {
+    found
+  } else {
+    []
+  }
+
+  task weigh {
+    restart on game.position
+
+    asked = copy game.position
+    found = await judge((edit solver) => planner.ideas(edit solver, asked))
+    @weighed = (asked, found)
+  }
 
   if @ideas.is_empty() { return }
   <section class="ideas" aria-label="Trades to consider">
@@ -141,6 +158,7 @@ view Ideas() {
         <strong>{idea.title()}</strong>
         " "
         <small>{story.chain_title(idea.chain)}</small>
+        if idea.cost() is some(cost) { " " <small class="cost">{cost}</small> }
       </button>
     }
   </section>

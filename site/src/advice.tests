@@ -1,6 +1,7 @@
 // The signs and diagrams that someone would plan a move by.
 import random
 import test_tabs { css, open_tab, wait }
+import ./cases { match_a, match_b, only }
 import ./moves { legal_moves }
 import ./record { Record }
 import ./visitor { open_match, pick, pole }
@@ -74,4 +75,17 @@ test "the wake runs from where the last gondola was to where it came to rest" {
   tab = open_match(Record { rival: :friend })
   pole(tab, "bruno", "d4")
   expect tab.attribute(css(".wake path"), "d") == "M194 689L418 509V341"
+}
+
+test "no trade that loses the match is suggested" {
+  tab = open_match(only(match_a, 6))
+  wait(1s)
+  expect tab.texts(css(".ideas button")) == ["Take command of Orso Nives → Dario → Orso"]
+}
+
+test "a suggested trade says whom it lends away" {
+  tab = open_match(only(match_b, 6))
+  wait(1s)
+  expect tab.texts(css(".ideas button"))
+    == ["Take command of Orso Dario → Orso Dario is lent to Moon."]
 }

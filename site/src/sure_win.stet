@@ -1,7 +1,6 @@
 // What a sure win and a slip are. Nothing here is built into the page but the horizon: solver.stet
 // does the searching, and is proved to agree with these definitions.
 import ./cast { House }
-import ./ending { play_goes_on }
 import ./position { Move, Position }
 
 // A sure win comes within this many turns, counting both houses' turns and waits.
@@ -33,6 +32,12 @@ pub spec fn is_losing(position: Position, move: Move) -> Bool {
 pub spec fn is_slip(position: Position, move: Move) -> Bool {
   is_losing(position, move)
     and any other: Move { position.is_legal(other) and not is_losing(position, other) }
+}
+
+// The house to move has a sure win, and after this move it has none.
+pub spec fn gives_up_win(position: Position, move: Move) -> Bool {
+  wins_within(position, position.turn, horizon)
+    and not wins_within(position.after(move), position.turn, horizon)
 }
 
 // More time never spoils a win.

@@ -71,9 +71,11 @@ test "the page says why a trade isn't allowed" {
 
 test "a suggested trade becomes the plan" {
   tab = open_tab("/")
+  wait(1s)
   expect tab.texts(css(".ideas strong"))
     == ["Take command of Marco", "Take command of Orso", "Take command of Livia"]
-  tab.click(css(".ideas button", text: "Take command of Marco Chiara → Nives → Marco"))
+  entry = "Take command of Marco Chiara → Nives → Marco Chiara is lent to Moon."
+  tab.click(css(".ideas button", text: entry))
   expect tab.texts(css(".plan li")).last() == "Marco gets the Sun Jester"
 }
 
