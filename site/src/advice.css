@@ -8,7 +8,8 @@
   font-size: 0.9rem;
 }
 
-.hint { color: #ffe9a8; font: italic 1rem/1.3 var(--font-heading) }
+.hint p { color: #ffe9a8; font: italic 1rem/1.3 var(--font-heading) }
+.hint small { display: block; margin-top: 0.2rem; line-height: 1.3 }
 
 .person { display: flex; align-items: center; gap: 0.65rem; margin: 0; line-height: 1.25 }
 strong { display: block; font: 700 1rem/1.25 var(--font-heading) }

@@ -13,8 +13,11 @@ import ./story
 
 pub view Advice() {
   if game.record.puzzle() is some(puzzle) { <PuzzleCard puzzle={puzzle}/> }
-  if hand.hint is some(move) and game.is_human_turn {
-    <p class="hint" role="status">"Hint: {story.headline(game.position, move)}"</p>
+  if hand.hint is some(hint) and game.is_human_turn {
+    <div class="hint" role="status">
+      <p>"Hint: {story.headline(game.position, hint.move)}"</p>
+      if hint.reason(game.position) is some(reason) { <small>{reason}</small> }
+    </div>
   }
   if hand.is_planning {
     <TradePlan/>

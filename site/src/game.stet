@@ -106,8 +106,8 @@ task reply {
 
 // The search runs in a worker, so that the page doesn't freeze. If that can't be loaded, as when
 // the network has gone, a short freeze is better than a match that never goes on.
-pub fn think(level: Level) -> Choice? {
+pub fn think(level: Level, stand_in: Level? = none) -> Choice? {
   (asked, seed) = (copy @position, Int(@record.seed) + @turns.size)
   answer = await worker.run(() => opponent.choose(asked, level, seed))
-  answer else opponent.choose(asked, level, seed)
+  answer else opponent.choose(asked, stand_in else level, seed)
 }

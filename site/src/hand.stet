@@ -2,13 +2,14 @@
 import ./canal { Square }
 import ./cast { Guest }
 import ./game
+import ./hints { Hint }
+import ./judging { judge }
 import ./planner
-import ./position { Move }
 import ./scene { Scene }
 
 // One guest is a selection, and more are a trade that hasn't been made yet.
 var picked = List<Guest>()
-pub var hint: Move? = none
+pub var hint: Hint? = none
 
 pub live chain: List<Guest> = if game.is_human_turn { @picked } else { [] }
 pub live selected = @chain.first()
@@ -31,14 +32,22 @@ pub action ask_for_hint() {
   skip if running
 
   if not game.is_human_turn { return }
-  choice = await game.think(:doge) else return
-  move = choice.move
-  @hint = move
-  @picked = match move {
+  found = await find_hint() else return
+  @hint = found
+  @picked = match found.move {
     :pole(guest, _) => [guest]
     :trade(chain) => chain
     :wait => []
   }
+}
+
+// The Doge proposes a move, and in a match the solver has the last word.
+fn find_hint() -> Hint? {
+  if game.record.puzzle() is not none { return Hint { move: (try await game.think(:doge)).move } }
+
+  // Without a worker the Doge would freeze the page, and the Courtier is much quicker.
+  choice = try await game.think(:doge, stand_in: :courtier)
+  await judge((edit solver) => hints.advise(edit solver, choice.position, copy choice.move))
 }
 
 pub fn clear() { @picked = [] }

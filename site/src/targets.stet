@@ -77,7 +77,7 @@ view Destination(guest: Guest, square: Square) {
     at={layout.middle_of(square)}
     class="destination"
     class.gift={is_gift}
-    class.hinted={hand.hint == Move.pole(guest, square)}
+    class.hinted={hand.hint?.move == Move.pole(guest, square)}
     aria-label={
       if square.is_ball() { "Land at {square.title()}: {caption}" } else { "Pole to {caption}" }
     }
