@@ -13,7 +13,7 @@ import ./story
 
 pub view Advice() {
   if game.record.puzzle() is some(puzzle) { <PuzzleCard puzzle={puzzle}/> }
-  if hand.hint is some(hint) and game.is_human_turn {
+  if hand.hint is some(hint) and hand.may_move {
     <div class="hint" role="status">
       <p>"Hint: {story.headline(game.position, hint.move)}"</p>
       if hint.reason(game.position) is some(reason) { <small>{reason}</small> }
@@ -23,12 +23,12 @@ pub view Advice() {
     <TradePlan/>
   } else if hand.selected is some(guest) {
     <GuestCard guest={guest}/>
-  } else if game.is_human_turn {
+  } else if hand.may_move {
     <Prompt/>
   }
 
   // In a puzzle, these would often give the answer away.
-  if game.is_human_turn and game.record.puzzle() is none { <Ideas/> }
+  if hand.may_move and game.record.puzzle() is none { <Ideas/> }
   if hand.selected is none { <Masks/> }
 }
 

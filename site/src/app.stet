@@ -2,6 +2,8 @@
 import ./advice { Advice }
 import ./board { Board }
 import ./controls { Dialogs, MainMenu, TurnTools }
+import ./lookback
+import ./lookback_views { LookCard, Steps }
 import ./speaker { BrowserSpeaker, Speaker }
 import ./status { Chronicle, LatestTurn, Scoreboard }
 
@@ -17,11 +19,12 @@ view Page() {
     </header>
     <div class="stage"><Board/></div>
     <div class="turn">
-      <div class="headline">
+      <div id="headline" class="headline">
         <h2 role="status">{status.announcement}</h2>
         <TurnTools/>
       </div>
-      <LatestTurn/>
+      <Steps/>
+      if lookback.is_active { <LookCard/> } else { <LatestTurn/> }
       <Advice/>
     </div>
     <div class="past"><Chronicle/></div>

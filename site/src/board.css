@@ -3,8 +3,11 @@
   overflow: hidden;
   border-radius: 14px;
   box-shadow: 0 0 0 1px var(--edge), 0 20px 60px rgb(0 0 0 / 0.5);
+  scroll-margin: 0.5rem;
   user-select: none;
 }
+
+.board.past { box-shadow: 0 0 0 3px var(--ivory) }
 
 svg { display: block; width: 100%; height: auto }
 

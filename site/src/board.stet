@@ -5,6 +5,7 @@ import ./finale { Finale }
 import ./game
 import ./hand
 import ./layout
+import ./lookback
 import ./marks { Bow, Halo, Ribbon, TradeNumbers, Wake }
 import ./scenery { Backdrop, Bridge, Ripples }
 import ./targets { Targets }
@@ -12,12 +13,15 @@ import ./targets { Targets }
 const view_box = "0 0 {layout.width} {layout.height}"
 
 pub view Board() {
-  <div class="board">
+  // The past holds still while a reply plays out in the present.
+  is_still = game.is_settled or lookback.is_active
+
+  <div id="board" class="board" class.past={lookback.is_active}>
     // The ripples have a layer to themselves, so that they can sway with nothing being repainted.
     <svg viewBox={view_box} aria-hidden="true"><Backdrop/></svg>
     <svg class="layer ripples" viewBox={view_box} aria-hidden="true"><Ripples/></svg>
     <svg class="layer" viewBox={view_box} role="img" aria-label="The canal">
-      if game.is_settled { <MarksOnWater/> }
+      if is_still { <MarksOnWater/> }
       for guest in Guest.all {
         <Piece guest={guest} data-guest={guest.name}>
           <Passenger guest={guest}/>
@@ -33,26 +37,26 @@ pub view Board() {
         </Piece>
       }
       <Bridge/>
-      if game.is_settled {
-        for guest in game.position.tied { <Bow at={hand.scene.point_of(guest)}/> }
+      if is_still {
+        for guest in lookback.position.tied { <Bow at={hand.scene.point_of(guest)}/> }
       }
       if hand.is_planning { <TradeNumbers scene={hand.scene} chain={hand.chain}/> }
     </svg>
     <Targets/>
-    if game.is_over { <Finale/> }
+    if game.is_over and not lookback.is_active { <Finale/> }
   </div>
 }
 
 view MarksOnWater() {
-  if game.turns.last() is some(turn) { <Wake turn={turn}/> }
-  <g class={game.position.turn.name}>
+  if lookback.turns.last() is some(turn) { <Wake turn={turn}/> }
+  <g class={lookback.position.turn.name}>
     for guest in Guest.all {
-      if hand.is_commanded(guest) and not game.position.fleet.has_landed(guest) {
+      if hand.is_commanded(guest) and not lookback.position.fleet.has_landed(guest) {
         <Halo at={hand.scene.point_of(guest)}/>
       }
     }
   </g>
-  <Ribbon scene={hand.scene} chain={game.position.tied} is_tied={true}/>
+  <Ribbon scene={hand.scene} chain={lookback.position.tied} is_tied={true}/>
   if hand.is_planning { <Ribbon scene={hand.scene} chain={hand.chain}/> }
 }
 

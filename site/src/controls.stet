@@ -4,17 +4,20 @@ import widgets/shortcuts { Command }
 import ./chimes
 import ./game
 import ./hand
+import ./lookback
 import ./new_match { NewMatch }
 import ./puzzle_views { PuzzleList }
 import ./rules_sheet { RulesSheet }
 
 type Dialog = new_match | puzzles | rules
-type Action = open(Dialog) | undo | hint | let_go
+type Action = open(Dialog) | undo | hint | let_go | back | forward
 
 const commands: List<Command<Action>> = [
   Command { id: :let_go, label: "Let go of a guest or a plan", keys: "escape" },
   Command { id: :undo, label: "Undo", keys: "u" },
   Command { id: :hint, label: "Hint", keys: "h" },
+  Command { id: :back, label: "Look back a turn", keys: "left" },
+  Command { id: :forward, label: "Look forward a turn", keys: "right" },
   Command { id: :open(:new_match), label: "New match", keys: "n" },
   Command { id: :open(:puzzles), label: "Puzzles", keys: "p" },
   Command { id: :open(:rules), label: "How to play", keys: "?" },
@@ -33,6 +36,8 @@ pub fn press(event: KeyEvent) {
     :undo => game.take_back()
     :hint => hand.ask_for_hint()
     :let_go => hand.clear()
+    :back => lookback.back()
+    :forward => lookback.forward()
   }
 }
 
@@ -58,7 +63,7 @@ pub view TurnTools() {
     </button>
     <button
       class="small"
-      disabled={not game.is_human_turn}
+      disabled={not hand.may_move}
       aria-busy={hand.ask_for_hint.running}
       on.click={hand.ask_for_hint()}
     >

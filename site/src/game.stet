@@ -15,7 +15,7 @@ const scene_time = 450ms
 const thinking_time = 400ms
 
 live saved = storage.slot("progress", Progress())
-live latest = @saved.value.current()
+pub live latest = @saved.value.current()
 pub live usual_rival = @saved.value.ongoing.rival
 pub live solved = @saved.value.solved
 

@@ -4,6 +4,7 @@ import ./cast { Guest }
 import ./game
 import ./hints { Hint }
 import ./judging { judge }
+import ./lookback
 import ./planner
 import ./scene { Scene }
 
@@ -11,16 +12,25 @@ import ./scene { Scene }
 var picked = List<Guest>()
 pub var hint: Hint? = none
 
-pub live chain: List<Guest> = if game.is_human_turn { @picked } else { [] }
+// No move is made in the past.
+pub live may_move = game.is_human_turn and not lookback.is_active
+
+pub live chain: List<Guest> = if @may_move { @picked } else { [] }
 pub live selected = @chain.first()
 pub live is_planning = @chain.size >= 2 and game.position.allows(:trade(@chain))
 
 // While a trade is being planned, the board shows the masks where it would leave them.
-pub live scene = if @is_planning { Scene(game.position).traded(@chain) } else { game.scene }
+pub live scene = if @is_planning {
+  Scene(game.position).traded(@chain)
+} else if lookback.is_active {
+  Scene(lookback.position)
+} else {
+  game.scene
+}
 
 // A choice belongs to one turn of one match.
 task start_afresh {
-  restart on game.record, game.is_settled
+  restart on game.record, game.is_settled, lookback.is_active
 
   ask_for_hint.stop()
   @hint = none
@@ -31,7 +41,7 @@ task start_afresh {
 pub action ask_for_hint() {
   skip if running
 
-  if not game.is_human_turn { return }
+  if not @may_move { return }
   found = await find_hint() else return
   @hint = found
   @picked = match found.move {
@@ -54,7 +64,7 @@ pub fn clear() { @picked = [] }
 pub fn pick(chain: [Guest]) { @picked = chain }
 
 pub fn is_commanded(guest: Guest) -> Bool {
-  game.is_human_turn and game.position.commander_of(guest) == game.position.turn
+  @may_move and game.position.commander_of(guest) == game.position.turn
 }
 
 // The chain that would bring the selected mask to `guest`. It goes on from the plan so far if it

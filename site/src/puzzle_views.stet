@@ -2,6 +2,7 @@
 import icons { Icon }
 import widgets/dialog
 import ./game
+import ./lookback
 import ./puzzles { Puzzle, clue }
 
 pub view PuzzleList(on.close) {
@@ -36,7 +37,7 @@ pub view PuzzleList(on.close) {
 fn goal(puzzle: Puzzle) -> Text { "Win in {puzzle.turns.with_noun("turn", "turns")}" }
 
 pub view PuzzleCard(puzzle: Puzzle) {
-  left = puzzle.turns - game.turns.count(turn => turn.before.turn == :sun)
+  left = puzzle.turns - lookback.turns.count(turn => turn.before.turn == :sun)
 
   <div class="puzzle-card">
     <h3>"{Int(puzzle) + 1}. {puzzle.title}"</h3>

@@ -98,6 +98,12 @@ pub fn Record.taken_back(self) -> Record? {
   Record { ..self, moves: @moves[..kept] }
 }
 
+// Whether this is the same record as `earlier`, but for perhaps the computer's reply.
+pub fn Record.is_or_answers(self, earlier: Record) -> Bool {
+  is_reply = @moves.last() is some(move) and self == earlier.with_move(move)
+  self == earlier or (is_reply and not @is_human(earlier.replay().position.turn))
+}
+
 pub fn Record.is_human(self, house: House) -> Bool {
   claim result == match @rival {
     :computer(_, played) => house == played.rival()

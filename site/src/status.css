@@ -25,6 +25,17 @@
 .chronicle { display: flex; flex-direction: column; gap: 0.5rem; min-height: 0 }
 .chronicle p { color: var(--faded); font-size: 0.875rem }
 .chronicle ol { margin: 0; padding-inline-start: 1.9rem; overflow-y: auto; font-size: 0.875rem }
-.chronicle li { margin: 0 0 0.4rem; color: var(--faded) }
-.chronicle li:first-child { color: var(--ivory) }
+.chronicle li { margin: 0; color: var(--faded) }
+
+.chronicle button {
+  display: block;
+  width: 100%;
+  padding: 0.2rem 0.4rem;
+  border-radius: 6px;
+  outline-offset: -2px;
+  text-align: start;
+}
+
+.chronicle button:hover { background: var(--panel) }
+.chronicle button[aria-current="true"] { background: var(--edge); color: var(--ivory) }
 .chronicle li::marker { color: var(--bright); font-weight: 700 }

@@ -2,17 +2,19 @@
 import ./cast { House }
 import ./figures { Emblem }
 import ./game
+import ./lookback
+import ./lookback_views { jump_to }
 import ./position { guests_to_win }
 import ./story
 
 pub view Scoreboard() {
   <div class="scoreboard">
     for house in House.all {
-      is_to_move = not game.is_over and game.position.turn == house
+      is_to_move = (lookback.is_active or not game.is_over) and lookback.position.turn == house
       <div class="player {house.name}" class.to-move={is_to_move}>
         <svg viewBox="-12 -12 24 24" aria-hidden="true"><Emblem house={house}/></svg>
         <strong>{house.title}</strong>
-        <span class="score">"{game.position.fleet.score(house)} of {guests_to_win}"</span>
+        <span class="score">"{lookback.position.fleet.score(house)} of {guests_to_win}"</span>
         <small>{player_of(house)}</small>
       </div>
     }
@@ -29,6 +31,11 @@ fn player_of(house: House) -> Text {
 pub live announcement = announce()
 
 fn announce() -> Text {
+  if lookback.is_active {
+    if lookback.turns.is_empty() { return "The opening" }
+    return "After turn {lookback.turns.size} of {game.turns.size}"
+  }
+
   if game.position.winner() is some(winner) { return verdict(winner) }
   if game.is_over { return "Out of turns" }
   house = game.position.turn
@@ -57,7 +64,15 @@ pub view Chronicle() {
     // The newest turn is at the top, where it's seen without scrolling.
     <ol reversed aria-live="polite">
       for at, turn in reverse game.turns key at {
-        <li class={turn.before.turn.name}>{story.tell(turn.before, turn.move)}</li>
+        <li class={turn.before.turn.name}>
+          <button
+            class="plain"
+            aria-current={at + 1 == lookback.turns.size}
+            on.click={jump_to(at + 1)}
+          >
+            {story.tell(turn.before, turn.move)}
+          </button>
+        </li>
       }
     </ol>
   </section>

@@ -6,6 +6,7 @@ import ./game
 import ./hand
 import ./layout { Point }
 import ./legend { guard_words }
+import ./lookback
 import ./opponent { hands_over }
 import ./position { Move }
 
@@ -18,7 +19,7 @@ pub view Targets() {
     tabindex="-1"
   >
     for guest in Guest.all {
-      if game.position.fleet.has_landed(guest) { continue }
+      if lookback.position.fleet.has_landed(guest) { continue }
       <GuestButton guest={guest}/>
 
       // These come straight after their guest, so that Tab reaches them next.
@@ -50,14 +51,14 @@ view Choices(guest: Guest) {
 }
 
 view GuestButton(guest: Guest) {
-  square = game.position.square_of(guest)
+  square = lookback.position.square_of(guest)
 
   <Target
     at={layout.middle_of(square)}
     class="guest"
     class.commanded={hand.is_commanded(guest)}
     id="guest-{guest.name}"
-    aria-label="{guest.title} of {guest.house.title}, in the {game.position.mask_of(guest).title()}, on {square.title()}"
+    aria-label="{guest.title} of {guest.house.title}, in the {lookback.position.mask_of(guest).title()}, on {square.title()}"
     aria-pressed={hand.chain.has(guest)}
     on.click={hand.touch(guest)}
   />

@@ -27,6 +27,11 @@ pub fn pole(tab: BrowserTab, guest: Str, square: Str) {
   wait(1s)
 }
 
+// Picks a turn in the chronicle, where the first is 1.
+pub fn pick_turn(tab: BrowserTab, turn: Int) {
+  tab.click(css(".chronicle li:nth-last-child({turn}) button"))
+}
+
 pub fn status(tab: BrowserTab) -> Text { tab.texts(css("h2[role=status]")).join("") }
 pub fn chronicle(tab: BrowserTab) -> List<Text> { tab.texts(css(".chronicle li")) }
 pub fn scores(tab: BrowserTab) -> List<Text> { tab.texts(css(".score")) }

@@ -1,0 +1,42 @@
+// Which turn the page is showing. It's the present, unless someone is looking back.
+import ./game
+import ./record { Record }
+
+// How many turns of this record are shown. It's kept in the tab alone, so a reload forgets it.
+data Look { record: Record, turns: Int }
+
+var look: Look? = none
+
+live kept: Look? = if @look is some(look) and game.latest.is_or_answers(look.record) {
+  Look { ..look, record: game.latest }
+} else {
+  none
+}
+
+// A look that has ended mustn't come back if the match returns to how it was.
+task keep_up {
+  restart on game.latest
+
+  @look = @kept
+}
+
+live count = if @kept is some(look) { min(look.turns, game.turns.size) } else { game.turns.size }
+pub live is_active = @count < game.turns.size
+
+// The position that's shown, and the turns that led to it.
+pub live position = game.turns.get(@count)?.before else game.position
+pub live turns = game.turns[..@count].list()
+
+// Shows the board as it was after this many turns. The latest turn is the present.
+pub fn show(turns: Size) {
+  claim never uses Storage
+
+  @look = if turns < game.turns.size { Look { record: game.latest, turns } } else { none }
+}
+
+pub fn back() {
+  if @count > 0 { show(@count - 1) }
+}
+
+pub fn forward() { show(@count + 1) }
+pub fn leave() { show(game.turns.size) }

@@ -1,0 +1,38 @@
+// The buttons that step through a match, and the card that's shown while looking back.
+import icons { Icon }
+import ./lookback
+import ./story
+
+// On a small screen, the button that was pressed may be far below the board.
+pub fn jump_to(turns: Size) {
+  lookback.show(turns)
+  Window.scroll_into_view("headline")
+  Window.scroll_into_view("board")
+}
+
+pub view Steps() {
+  <div class="steps" role="group" aria-label="Look back">
+    <button class="small" disabled={lookback.turns.is_empty()} on.click={lookback.back()}>
+      <Icon name={icons.chevron_left}/>"Back"
+    </button>
+    <button class="small" disabled={not lookback.is_active} on.click={lookback.forward()}>
+      "Forward"<Icon name={icons.chevron_right}/>
+    </button>
+  </div>
+}
+
+pub view LookCard() {
+  <div class="look-card">
+    <h3>"Looking back"</h3>
+    <p>
+      if lookback.turns.last() is some(turn) {
+        {story.tell(turn.before, turn.move)}
+      } else {
+        "Nobody has moved yet."
+      }
+    </p>
+    <div class="row">
+      <button class="primary small" on.click={lookback.leave()}>"Return to the present"</button>
+    </div>
+  </div>
+}
