@@ -1,5 +1,6 @@
 // The buttons and keys that aren't moves, and the dialogs that they open.
 import icons { Icon }
+import widgets/dialog { ConfirmDialog }
 import widgets/shortcuts { Command }
 import ./chimes
 import ./game
@@ -73,6 +74,7 @@ pub view TurnTools() {
 }
 
 pub view Dialogs() {
+  <ConfirmDialog/>
   if @open == :new_match { <NewMatch on.close={@open = none}/> }
   if @open == :puzzles { <PuzzleList on.close={@open = none}/> }
   if @open == :rules {

@@ -70,6 +70,11 @@ pub fn take_back() {
   @saved.change(it => it.take_back(seen))
 }
 
+pub fn play_on(turns: Size) {
+  seen = copy @latest
+  @saved.change(it => it.play_on(seen, turns))
+}
+
 task catch_up {
   restart on @latest
 

@@ -134,6 +134,8 @@ fn ways_to_save() -> List<(Record, List<Text>)> {
     (match_begun, ["Undo"]),
     (match_begun, ["New match", "Deal the masks"]),
     (match_begun, ["Puzzles", "The loan"]),
+    (match_begun, ["Back", "Play on from here", "Drop the later turns"]),
+    (finished_match(), ["Back", "Play on from here"]),
     (finished_match(), ["Play again"]),
     (Record { start: :puzzle(:loan) }, ["Back to the match"]),
     (finished_attempt(:win_her_back, follows_hints: false), ["Try again"]),
@@ -142,7 +144,7 @@ fn ways_to_save() -> List<(Record, List<Text>)> {
 }
 
 test "a button changes what's saved just when its tab is up to date" {
-  set_time_limit(120s)
+  set_time_limit(240s)
   (shown, clicks) = ways_to_save()[each(0..ways_to_save().size)]
   tab = open_match(shown)
   is_behind = each(true, false)

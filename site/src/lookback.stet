@@ -1,4 +1,5 @@
 // Which turn the page is showing. It's the present, unless someone is looking back.
+import widgets/dialog
 import ./game
 import ./record { Record }
 
@@ -18,6 +19,9 @@ task keep_up {
   restart on game.latest
 
   @look = @kept
+
+  // Nor may a question about it stay open, since the answer would fall on another match.
+  if @look is none { play_on.stop() }
 }
 
 live count = if @kept is some(look) { min(look.turns, game.turns.size) } else { game.turns.size }
@@ -40,3 +44,20 @@ pub fn back() {
 
 pub fn forward() { show(@count + 1) }
 pub fn leave() { show(game.turns.size) }
+
+// Makes the position that's shown the match.
+pub action play_on() {
+  skip if running
+
+  if not game.is_over
+      and not await dialog.confirm(
+        "Play on from here?",
+        detail: "This match is unfinished, and its later turns will be dropped for good.",
+        accept: "Drop the later turns",
+        is_destructive: true,
+      ) {
+    return
+  }
+
+  if @is_active { game.play_on(@count) }
+}

@@ -1,5 +1,6 @@
 // The buttons that step through a match, and the card that's shown while looking back.
 import icons { Icon }
+import ./game
 import ./lookback
 import ./story
 
@@ -33,6 +34,9 @@ pub view LookCard() {
     </p>
     <div class="row">
       <button class="primary small" on.click={lookback.leave()}>"Return to the present"</button>
+      if game.record.puzzle() is none {
+        <button class="small" on.click={lookback.play_on()}>"Play on from here"</button>
+      }
     </div>
   </div>
 }

@@ -13,7 +13,7 @@ pub type Progress {
   pub readonly solved: List<Puzzle> = [],
 }
   // Other files can't write these fields, so this covers any change that the page makes to them.
-  claim every pub method except [begin] {
+  claim every pub method except [begin, play_on] {
     (@ongoing == old @ongoing or may_follow(old @current(), @ongoing))
       and (@attempt is not some(attempt)
         or @attempt == old @attempt
@@ -39,8 +39,8 @@ pub type Progress {
 
 pub Progress is Json
 
-// Once a record has been begun, it's only ever taken back, or given one more legal move. If that
-// move is the computer's, it's a sound one.
+// Unless a record is begun afresh or played on from an earlier turn, it's only ever taken back, or
+// given one more legal move. If that move is the computer's, it's a sound one.
 spec fn may_follow(before: Record, after: Record) -> Bool {
   position = before.replay().position
   before.taken_back() == after or any move: Move {
@@ -117,6 +117,20 @@ pub fn Progress.take_back(edit self, seen: Record) {
   }
 
   if @current() == seen and seen.taken_back() is some(earlier) { @put(earlier) }
+}
+
+// Drops all but the first turns of a match. A puzzle can't be played on like this.
+pub fn Progress.play_on(edit self, seen: Record, turns: Size) {
+  spec is_earlier = seen.start is :deal(_) and turns < seen.replay().turns.size
+  claim if old @current() == seen and is_earlier {
+    @current() == Record { ..seen, moves: seen.moves[..turns] } and @attempt is none
+  } else {
+    identical(self, old self)
+  }
+
+  if @current() == seen and seen.puzzle() is none and turns < seen.replay().turns.size {
+    @put(Record { ..seen, moves: seen.moves[..turns] })
+  }
 }
 
 // Makes this the current record.

@@ -98,6 +98,26 @@ pub fn Record.taken_back(self) -> Record? {
   Record { ..self, moves: @moves[..kept] }
 }
 
+// Keeping a record's first moves keeps exactly its first turns, and ends in the position that the
+// next turn was played from.
+pub proof fn cut_keeps_turns(whole: Record, cut: Record) {
+  spec count = cut.moves.size
+
+  require count <= whole.moves.size and cut == Record { ..whole, moves: whole.moves[..count] }
+
+  claim if whole.replay() returns all and cut.replay() returns kept and count < all.turns.size {
+    kept.turns == all.turns[..count] and kept.position == all.turns[count].before
+  }
+
+  if whole.replay() returns all and cut.replay() returns kept and count < all.turns.size {
+    prove every at in 0..=kept.turns.size {
+      (kept.turns.get(at)?.before else kept.position) == all.turns[at].before
+    }
+
+    prove kept.turns.size == count
+  }
+}
+
 // Whether this is the same record as `earlier`, but for perhaps the computer's reply.
 pub fn Record.is_or_answers(self, earlier: Record) -> Bool {
   is_reply = @moves.last() is some(move) and self == earlier.with_move(move)
