@@ -10,6 +10,8 @@
   --ivory: #f7efdc;
   --faded: #aeb5d6;
   --ribbon: #ff8fb1;
+  --slip: #ff6b6b;
+  --better: #7ee2a8;
 }
 
 body {

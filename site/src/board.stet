@@ -6,9 +6,10 @@ import ./game
 import ./hand
 import ./layout
 import ./lookback
-import ./marks { Bow, Halo, Ribbon, TradeNumbers, Wake }
+import ./marks { Arrow, Bow, Halo, Ribbon, TradeNumbers, Wake }
 import ./scenery { Backdrop, Bridge, Ripples }
 import ./targets { Targets }
+import ./verdict
 
 const view_box = "0 0 {layout.width} {layout.height}"
 
@@ -41,6 +42,10 @@ pub view Board() {
         for guest in lookback.position.tied { <Bow at={hand.scene.point_of(guest)}/> }
       }
       if hand.is_planning { <TradeNumbers scene={hand.scene} chain={hand.chain}/> }
+      if verdict.slip_ahead is some((slip, better)) {
+        <Arrow position={slip.before} move={better} is_slip={false}/>
+        <Arrow position={slip.before} move={slip.move} is_slip={true}/>
+      }
     </svg>
     <Targets/>
     if game.is_over and not lookback.is_active { <Finale/> }

@@ -2,7 +2,10 @@
 import icons { Icon }
 import ./game
 import ./lookback
+import ./position { Move }
+import ./record { Turn }
 import ./story
+import ./verdict
 
 // On a small screen, the button that was pressed may be far below the board.
 pub fn jump_to(turns: Size) {
@@ -32,6 +35,7 @@ pub view LookCard() {
         "Nobody has moved yet."
       }
     </p>
+    if verdict.slip_ahead is some((slip, better)) { <SlipNote slip={slip} better={better}/> }
     <div class="row">
       <button class="primary small" on.click={lookback.leave()}>"Return to the present"</button>
       if game.record.puzzle() is none {
@@ -39,4 +43,18 @@ pub view LookCard() {
       }
     </div>
   </div>
+}
+
+view SlipNote(slip: Turn, better: Move) {
+  rival = slip.before.turn.rival()
+  result = if slip.before.after(slip.move).winner() is none {
+    "That left {rival.title} with a sure win."
+  } else {
+    "That made {rival.title} the winner."
+  }
+
+  <ul class="slip-note">
+    <li class="slip"><b>"The slip:"</b> " {story.headline(slip.before, slip.move)} {result}"</li>
+    <li class="better"><b>"Instead:"</b> " {story.headline(slip.before, better)}"</li>
+  </ul>
 }

@@ -1,6 +1,7 @@
 // What's drawn on the water to explain the last turn, and the trade that's being planned.
 import ./cast { Guest }
 import ./layout { Point }
+import ./position { Move, Position }
 import ./record { Turn }
 import ./scene { Scene }
 
@@ -35,6 +36,28 @@ pub view TradeNumbers(scene: Scene, chain: [Guest]) {
       <text y="5">"{at}"</text>
     </g>
   }
+}
+
+// An arrow along a move. A slip's is thin and the other's is wide, so both show where they overlap.
+pub view Arrow(position: Position, move: Move, is_slip: Bool) {
+  squares = match move {
+    :pole(guest, to) => [position.square_of(guest), to].list()
+    :trade(chain) => chain.map(guest => position.square_of(guest))
+    :wait => []
+  }
+
+  points = squares.map(layout.middle_of)
+  [.., from, tip] = points else return
+  angle = F64(tip.y - from.y).atan2(F64(tip.x - from.x)).to_degrees()
+
+  <g class="arrow" class.slip={is_slip} class.better={not is_slip}>
+    <polyline class="shaft" points={points.map(point => "{point.x},{point.y}").join(" ")}/>
+    <path
+      class="head"
+      d={if is_slip { "M-10-12L12 0L-10 12Z" } else { "M-14-20L22 0L-14 20Z" }}
+      transform="translate({tip.x} {tip.y}) rotate({angle})"
+    />
+  </g>
 }
 
 // A bow marks a guest who has just traded, and so can't in this turn.

@@ -39,3 +39,4 @@
 .chronicle button:hover { background: var(--panel) }
 .chronicle button[aria-current="true"] { background: var(--edge); color: var(--ivory) }
 .chronicle li::marker { color: var(--bright); font-weight: 700 }
+.slip-mark { padding: 0 0.4rem; border-radius: 99px; background: var(--slip); color: var(--night); font-size: 0.75rem }

@@ -6,6 +6,7 @@ import ./lookback
 import ./lookback_views { jump_to }
 import ./position { guests_to_win }
 import ./story
+import ./verdict { better_at }
 
 pub view Scoreboard() {
   <div class="scoreboard">
@@ -36,14 +37,14 @@ fn announce() -> Text {
     return "After turn {lookback.turns.size} of {game.turns.size}"
   }
 
-  if game.position.winner() is some(winner) { return verdict(winner) }
+  if game.position.winner() is some(winner) { return outcome(winner) }
   if game.is_over { return "Out of turns" }
   house = game.position.turn
   if game.record.rival == :friend { return "{house.title} to move" }
   if game.record.is_human(house) { "Your move" } else { "{player_of(house)} is thinking…" }
 }
 
-fn verdict(winner: House) -> Text {
+fn outcome(winner: House) -> Text {
   if game.record.rival == :friend { return "{winner.title} wins!" }
   if not game.record.is_human(winner) { return "{player_of(winner)} wins" }
   if game.record.puzzle() is none { "You win!" } else { "Solved!" }
@@ -70,6 +71,7 @@ pub view Chronicle() {
             aria-current={at + 1 == lookback.turns.size}
             on.click={jump_to(at + 1)}
           >
+            if better_at(at) is not none { <b class="slip-mark">"Slip"</b> " " }
             {story.tell(turn.before, turn.move)}
           </button>
         </li>

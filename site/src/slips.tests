@@ -1,0 +1,44 @@
+import ./cases { match_a, match_b, match_d, only, written_move }
+import ./helpers { wins_plainly }
+import ./record { Record }
+
+fn review_of(record: Record) -> Review {
+  var solver = Solver()
+  review(edit solver, record.replay().turns) catch _ { panic("a new solver has no limit") }
+}
+
+// The slips' turns, where the first is 1.
+fn marked(record: Record) -> List<Int> {
+  var found = List<Int>()
+  for at, better in review_of(record).better {
+    if better is not none { found.push(at + 1) }
+  }
+
+  found
+}
+
+test "a move that gives the rival a sure win is a slip, and those that follow it aren't" {
+  expect marked(match_a) == [7] and marked(match_b) == [8]
+  expect review_of(match_a).better[6] == written_move("Nives → Dario → Orso")
+  expect review_of(match_a).last_slip_by(:sun) == 6
+  expect review_of(match_a).last_slip_by(:moon) is none
+}
+
+test "a move isn't a slip when every other would have lost too" {
+  expect marked(match_d).is_empty() and review_of(match_d).last_slip_by(:sun) is none
+}
+
+test "landing the rival's second guest is a slip, and the winning move is offered instead" {
+  record = Record { start: :puzzle(:right_guest), moves: [written_move("Livia d7")] }
+  expect review_of(record).better == [some(written_move("Bruno c7"))]
+}
+
+test "a match with no turns has no slips" { expect marked(only(match_a, 0)).is_empty() }
+
+test "trying every line agrees about the slip in a match" {
+  set_time_limit(240s)
+  turn = match_a.replay().turns[6]
+  better = review_of(match_a).better[6] else panic("it's a slip")
+  expect wins_plainly(turn.before.after(turn.move), :moon, 7)
+  expect not wins_plainly(turn.before.after(better), :moon, 7)
+}
