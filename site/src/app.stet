@@ -2,6 +2,8 @@
 import ./advice { Advice }
 import ./board { Board }
 import ./controls { Dialogs, MainMenu, TurnTools }
+import ./finale { Finale }
+import ./game
 import ./lookback
 import ./lookback_views { LookCard, Steps }
 import ./speaker { BrowserSpeaker, Speaker }
@@ -24,6 +26,7 @@ view Page() {
         <TurnTools/>
       </div>
       <Steps/>
+      if game.is_over { <Finale key={game.record}/> }
       if lookback.is_active { <LookCard/> } else { <LatestTurn/> }
       <Advice/>
     </div>

@@ -1,7 +1,7 @@
 // The picture of the canal, with everyone in their places.
 import ./cast { Guest, Mask }
 import ./figures { Disguise, Gondola, Passenger, StrokeToken }
-import ./finale { Finale }
+import ./finale { Confetti }
 import ./game
 import ./hand
 import ./layout
@@ -48,7 +48,9 @@ pub view Board() {
       }
     </svg>
     <Targets/>
-    if game.is_over and not lookback.is_active { <Finale/> }
+    if game.position.winner() is some(house) and game.record.is_human(house) {
+      <Confetti house={house}/>
+    }
   </div>
 }
 

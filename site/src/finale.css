@@ -1,24 +1,24 @@
+#finale { outline: none; scroll-margin: 0.5rem }
+
 .finale {
-  position: absolute;
-  top: 50%;
-  left: 50%;
+  position: relative;
   display: grid;
-  gap: 0.6rem;
-  justify-items: center;
-  width: min(22rem, 86%);
-  padding: 1.1rem;
+  gap: 0.5rem;
+  padding: 0.75rem;
   border: 2px solid var(--bright);
-  border-radius: 16px;
+  border-radius: 12px;
   background: var(--night);
-  box-shadow: 0 0 50px color-mix(in srgb, var(--bright) 45%, transparent);
-  text-align: center;
-  translate: -50% -50%;
+  box-shadow: inset 0 0 30px color-mix(in srgb, var(--bright) 25%, transparent);
+  font-size: 0.9rem;
   animation: appear 0.5s ease-out;
 }
 
-h2 { color: var(--bright); font-size: 2rem; line-height: 1.1 }
+h2 { padding-inline-end: 2.25rem; color: var(--bright); font-size: 1.6rem; line-height: 1.1 }
+.put-away { position: absolute; top: 0.5rem; right: 0.5rem }
+.row { --gap: 0.4rem }
 
 .confetti { position: absolute; inset: 0; pointer-events: none }
+.unseen { visibility: hidden }
 
 i {
   position: absolute;
@@ -32,5 +32,5 @@ i {
 i:nth-child(3n) { background: var(--ribbon); animation-duration: 3.9s }
 i:nth-child(3n + 1) { background: var(--light); animation-duration: 2.7s }
 
-@keyframes appear { from { opacity: 0; scale: 0.85 } }
+@keyframes appear { from { opacity: 0 } }
 @keyframes fall { to { top: 103%; rotate: 1 1 1 900deg } }

@@ -1,25 +1,47 @@
-// What's shown over the board once a match or a puzzle is over.
+// What's shown once a match or a puzzle is over: a card beside the board, and confetti over it.
+import icons { Icon }
 import ./cast { Guest, House }
 import ./game
+import ./lookback
 import ./puzzles { Puzzle }
 import ./status
 
 pub view Finale() {
+  var is_put_away = false
+
+  // On a phone the card is below the board, and may be out of sight.
+  task bring_into_view { Window.scroll_into_view("finale") }
+
+  if lookback.is_active { return }
+  <div id="finale" tabindex="-1">
+    if @is_put_away {
+      <button class="small" on.click={@is_put_away = false}>"Show the result"</button>
+    } else {
+      <Card on.close={@is_put_away = true}/>
+    }
+  </div>
+}
+
+view Card(on.close) {
   winner = game.position.winner()
 
-  if winner is some(house) and game.record.is_human(house) { <Confetti house={house}/> }
   <div class="finale {(winner else :moon).name}">
     <h2>{status.announcement}</h2>
+    <button class="icon small put-away" aria-label="Put away" on.click={on.close()}>
+      <Icon name={icons.x}/>
+    </button>
     if winner is some(house) {
       <p>"{honored(house)} open the ball for {house.title}."</p>
     } else {
       <p>"Moon held out. There's a quicker way."</p>
     }
-    if game.record.puzzle() is some(puzzle) {
-      <AfterPuzzle puzzle={puzzle} is_solved={winner == House.sun}/>
-    } else {
-      <button class="primary" on.click={game.start(game.record.rival)}>"Play again"</button>
-    }
+    <div class="row">
+      if game.record.puzzle() is some(puzzle) {
+        <AfterPuzzle puzzle={puzzle} is_solved={winner == House.sun}/>
+      } else {
+        <button class="primary" on.click={game.start(game.record.rival)}>"Play again"</button>
+      }
+    </div>
   </div>
 }
 
@@ -33,8 +55,9 @@ view AfterPuzzle(puzzle: Puzzle, is_solved: Bool) {
   }
 }
 
-view Confetti(house: House) {
-  <div class="confetti {house.name}" aria-hidden="true">
+// It's hidden in the past, and not removed, or it would fall again at each return.
+pub view Confetti(house: House) {
+  <div class="confetti {house.name}" class.unseen={lookback.is_active} aria-hidden="true">
     for piece in 0..36 {
       <i style.left="{piece * 37 % 100}%" style.animation-delay="{piece * 53 % 17 * 110}ms"></i>
     }
