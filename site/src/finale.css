@@ -16,6 +16,7 @@
 h2 { padding-inline-end: 2.25rem; color: var(--bright); font-size: 1.6rem; line-height: 1.1 }
 .put-away { position: absolute; top: 0.5rem; right: 0.5rem }
 .row { --gap: 0.4rem }
+.row p { color: var(--faded) }
 
 .confetti { position: absolute; inset: 0; pointer-events: none }
 .unseen { visibility: hidden }

@@ -3,8 +3,10 @@ import icons { Icon }
 import ./cast { Guest, House }
 import ./game
 import ./lookback
+import ./lookback_views { jump_to }
 import ./puzzles { Puzzle }
 import ./status
+import ./verdict
 
 pub view Finale() {
   var is_put_away = false
@@ -40,9 +42,20 @@ view Card(on.close) {
         <AfterPuzzle puzzle={puzzle} is_solved={winner == House.sun}/>
       } else {
         <button class="primary" on.click={game.start(game.record.rival)}>"Play again"</button>
+        if winner is some(house) { <TurningPoint loser={house.rival()}/> }
       }
     </div>
   </div>
+}
+
+view TurningPoint(loser: House) {
+  if verdict.review is not some(review) {
+    <p role="status">"Looking for slips…"</p>
+  } else if review.last_slip_by(loser) is some(turns) {
+    <button on.click={jump_to(turns)}>"See where it turned"</button>
+  } else {
+    <p role="status">"{loser.title} made no slip."</p>
+  }
 }
 
 view AfterPuzzle(puzzle: Puzzle, is_solved: Bool) {

@@ -1,6 +1,11 @@
+import random
 import test_tabs { BrowserTab, css, wait }
-import ./cases { match_b, only }
-import ./visitor { open_match, pick, status }
+import ./cases { match_a, match_b, match_d, only, written_move }
+import ./moves { legal_moves }
+import ./record { Record }
+import ./slips
+import ./solver { Solver }
+import ./visitor { chronicle, drawn_at, open_match, pick, scores, status }
 
 with test_tabs
 
@@ -31,4 +36,58 @@ test "the finale can be put away and brought back, and comes afresh with the nex
   for target in ["Put away", "Undo"] { tab.click(target) }
   land_dario(tab)
   expect tab.is_visible("Play again")
+}
+
+test "the finale leads to the position before the loser's slip" {
+  tab = open_match(match_a)
+  wait(1s)
+  tab.click("See where it turned")
+  expect status(tab) == "After turn 6 of 14" and scores(tab) == ["1 of 2", "0 of 2"]
+  expect drawn_at(tab, "marco") == "306px 321px" and drawn_at(tab, "bruno") == "112px 86px"
+  expect tab.count(css(".slip-note")) == 1
+}
+
+test "the finale says when the loser made no slip" {
+  tab = open_match(match_d)
+  wait(1s)
+  expect tab.is_visible("Sun made no slip.") and not tab.is_visible("See where it turned")
+}
+
+test "a puzzle's finale says nothing of slips" {
+  tab = open_match(Record { start: :puzzle(:right_guest), moves: [written_move("Livia d7")] })
+  wait(1s)
+  expect tab.texts(css(".finale .row")) == ["Try again"]
+}
+
+// A random match in which the loser slips more than once, and the winner slips too.
+fn seesaw() -> Record {
+  var rng = random.new(1), record = Record { rival: :friend }
+  loop {
+    if rng.choice(legal_moves(record.replay().position)) is some(move) {
+      record = record.with_move(move)
+      continue
+    }
+
+    var solver = Solver()
+    judged = slips.review(edit solver, record.replay().turns)
+    winner = record.replay().position.winner() else panic("it's over")
+    if judged.last_slip_by(winner) is not none and judged.better.count(it => it is not none) >= 3 {
+      return record
+    }
+
+    record = Record { rival: :friend }
+  }
+}
+
+test "when both houses slipped, it's the loser's last slip that's shown" {
+  set_time_limit(120s)
+  record = seesaw()
+  loser = (record.replay().position.winner() else panic("it's over")).rival()
+  tab = open_match(record)
+  wait(1s)
+  marks = chronicle(tab).reversed().map(entry => entry.starts_with("Slip {loser.title}"))
+  expect marks.count(is_marked => is_marked) >= 2
+  tab.click("See where it turned")
+  last = marks.find_last_where(is_marked => is_marked) else panic("there are two")
+  expect status(tab) == "After turn {last} of {marks.size}"
 }
