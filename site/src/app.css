@@ -25,7 +25,7 @@ header > p { display: none; color: var(--faded); font: italic 1rem/1.35 var(--fo
 /* With more room, the board fills the window's height and the rest goes beside it. */
 @media (min-width: 760px) and (orientation: landscape) {
   main {
-    --board-width: max(22rem, (100dvh - 2rem) * 724 / 826);
+    --board-width: calc((100dvh - 2rem) * 724 / 826);
     grid-template-columns: minmax(0, var(--board-width)) 21rem;
     grid-template-rows: auto auto 1fr;
     grid-template-areas: "stage header" "stage turn" "stage past";
@@ -38,6 +38,20 @@ header > p { display: none; color: var(--faded); font: italic 1rem/1.35 var(--fo
 
   .stage { position: sticky; top: 1rem; align-self: start }
   h1 { text-align: start }
+}
+
+/* On a phone that's held sideways, the header is squeezed so that the turn is in sight. */
+@media (min-width: 760px) and (max-height: 480px) {
+  main {
+    --board-width: calc((100dvh - 1rem) * 724 / 826);
+    grid-template-columns: minmax(0, var(--board-width)) minmax(21rem, 28rem);
+    gap: 0.4rem 1rem;
+    padding: 0.5rem;
+  }
+
+  .stage { top: 0.5rem }
+  header, .turn { gap: 0.4rem }
+  h1 { font-size: 1.15rem }
 }
 
 @media (min-width: 1180px) and (orientation: landscape) {

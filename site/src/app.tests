@@ -97,6 +97,18 @@ test "the page fits a phone, a tablet and a laptop, and its buttons lie over the
   }
 }
 
+test "on a phone that's held sideways, the whole board is in sight" {
+  tab = open_tab("/")
+  tab.resize(844, 390)
+  for scrolled in [0.0, 2000.0] {
+    tab.scroll_by(css(".board"), 0.0, scrolled)
+    board = tab.bounding_box(css(".board"))
+    expect board.y >= 0.0 and board.y + board.height <= 390.0 and board.height > 350.0
+  }
+
+  expect not tab.overflows_horizontally(css("html"))
+}
+
 // A match between friends that has come to a turn in which the house to move is stuck.
 fn stuck_match() -> Record {
   var rng = random.new(1), record = Record { rival: :friend }

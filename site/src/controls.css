@@ -2,7 +2,7 @@
 nav { display: flex; gap: 0.3rem }
 nav button { flex: auto; gap: 0.25rem; min-height: 2.1rem; padding-inline: 0.2rem; font-size: 0.74rem }
 
-@media (min-width: 760px) {
+@media (min-width: 1180px), (min-width: 760px) and (min-height: 481px) {
   nav { display: grid; grid-template-columns: 1fr 1fr; gap: 0.4rem }
   nav button { gap: 0.4rem; font-size: 0.875rem }
 }
