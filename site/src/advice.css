@@ -17,8 +17,13 @@ small { color: var(--faded); font-size: 0.82rem }
 b { color: var(--bright) }
 
 .plan { --portrait-size: 2.2rem; border-color: var(--ribbon) }
-.plan h3 { color: var(--ribbon); font-size: 1rem }
+.plan h3 { flex: 1; color: var(--ribbon); font-size: 1rem; white-space: nowrap }
+.confirm-trade { display: flex; flex-wrap: wrap; align-items: center; gap: 0.3rem }
+.confirm-trade button { padding-inline: 0.5rem }
 .plan ul { display: grid; gap: 0.3rem; margin: 0; padding: 0 }
+
+/* When it's below the board, the plan comes first, next to its chain. */
+@media (max-width: 759px), (orientation: portrait) { .plan { order: -1 } }
 
 section { display: grid; gap: 0.4rem }
 .masks { margin-top: auto; padding-top: 0.5rem }

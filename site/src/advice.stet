@@ -114,7 +114,19 @@ fn trading_note(guest: Guest) -> Str {
 
 view TradePlan() {
   <div class="note plan">
-    <h3>"If you trade"</h3>
+    <div class="confirm-trade">
+      <h3>"If you trade"</h3>
+      <button id="make-trade" class="primary small" on.click={
+        hand.make_trade()
+        Window.focus("gondolas")
+      }>
+        if hand.chain.size == 2 { "Make the trade" } else { "Make {hand.chain.size - 1} trades" }
+      </button>
+      <button class="small" on.click={
+        hand.clear()
+        Window.focus("gondolas")
+      }>"Cancel"</button>
+    </div>
     <ul>
       for guest in hand.chain {
         mask = hand.scene.wardrobe.mask_of(guest)

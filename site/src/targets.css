@@ -78,19 +78,3 @@
 }
 
 .trade-badge:hover { scale: 1.15 }
-
-.confirm-trade {
-  position: absolute;
-  z-index: 2;
-  top: 11%;
-  left: 50%;
-  display: flex;
-  gap: 0.5rem;
-  padding: 0.5rem;
-  border: 2px solid var(--ribbon);
-  border-radius: 14px;
-  background: var(--panel);
-  box-shadow: 0 8px 30px rgb(0 0 0 / 0.6);
-  translate: -50% -50%;
-  white-space: nowrap;
-}

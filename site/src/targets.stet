@@ -12,6 +12,7 @@ import ./position { Move }
 
 pub view Targets() {
   <div
+    id="gondolas"
     class="targets {game.position.turn.name}"
     class.planning={hand.is_planning}
     role="group"
@@ -29,14 +30,7 @@ pub view Targets() {
 }
 
 view Choices(guest: Guest) {
-  if hand.is_planning {
-    <div class="confirm-trade">
-      <button id="make-trade" class="primary" on.click={hand.make_trade()}>
-        if hand.chain.size == 2 { "Make the trade" } else { "Make {hand.chain.size - 1} trades" }
-      </button>
-      <button on.click={hand.clear()}>"Cancel"</button>
-    </div>
-  } else {
+  if not hand.is_planning {
     for square in game.position.destinations(guest) key square {
       if hand.is_commanded(guest) {
         <Destination guest={guest} square={square}/>

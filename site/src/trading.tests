@@ -87,3 +87,22 @@ test "a plan is dropped when another tab moves" {
   pole(other, "dario", "c3")
   expect not one.is_visible("Make the trade") and status(one) == "Moon to move"
 }
+
+test "the button that makes a trade is in the plan's card, off the board and in sight" {
+  (width, height) = each((340, 640), (844, 390), (1280, 720))
+  tab = open_tab("/")
+  tab.resize(width, height)
+  for guest in ["dario", "orso"] { pick(tab, guest) }
+  button = tab.bounding_box(css(".plan #make-trade"))
+  expect not button.overlaps(tab.bounding_box(css(".board")))
+  expect button.y + button.height <= F64(height)
+}
+
+test "once a plan is made or canceled, the keyboard is back among the gondolas" {
+  tab = open_match(Record { rival: :friend })
+  for guest in ["dario", "orso"] { pick(tab, guest) }
+  tab.press_in(each("Make the trade", "Cancel"), "enter")
+  wait(1s)
+  tab.press("tab")
+  expect tab.is_focused(css("#guest-alba"))
+}
