@@ -140,6 +140,7 @@ view TradePlan() {
     if not effects.is_empty() {
       <p>{effects.map(effect => effect.sentence()).join(" ")}</p>
     }
+    <small>"A pink badge lengthens the chain, and a dark one starts it again."</small>
   </div>
 }
 

@@ -77,4 +77,5 @@
   transition: scale 0.15s;
 }
 
+.restart { border: 1.5px dashed var(--ivory); background: var(--night); color: var(--ivory) }
 .trade-badge:hover { scale: 1.15 }

@@ -104,22 +104,27 @@ view Threat(square: Square) {
   ></span>
 }
 
+// A badge is level with the middle of its square. A link's number is at a corner, or on an edge
+// between two guests of the chain, who have no badges, so it's never covered.
 view TradeBadge(guest: Guest, chain: [Guest]) {
   at = layout.middle_of(game.position.square_of(guest))
   trades = chain.size - 1
+  is_restart = not chain.starts_with(hand.chain)
+  action_words = if is_restart { "Start again, and pass" } else { "Pass" }
 
   <button
     type="button"
     class="plain trade-badge"
-    style.left="{percent(at.x + 38, layout.width)}%"
-    style.top="{percent(at.y - 29, layout.height)}%"
-    aria-label="Pass the mask to {guest.title}, in {trades.with_noun("trade", "trades")}"
+    class.restart={is_restart}
+    style.left="{percent(at.x + 42, layout.width)}%"
+    style.top="{percent(at.y, layout.height)}%"
+    aria-label="{action_words} the mask to {guest.title}, in {trades.with_noun("trade", "trades")}"
     on.click={
       hand.pick(chain)
       Window.focus("make-trade")
     }
   >
-    <Icon name={icons.arrow_left_right}/>
+    <Icon name={if is_restart { icons.rotate_ccw } else { icons.arrow_left_right }}/>
     if trades > 1 { "{trades}" }
   </button>
 }

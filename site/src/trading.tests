@@ -106,3 +106,35 @@ test "once a plan is made or canceled, the keyboard is back among the gondolas" 
   tab.press("tab")
   expect tab.is_focused(css("#guest-alba"))
 }
+
+test "a badge that starts the chain again doesn't look or read like one that lengthens it" {
+  tab = open_tab("/")
+  pick(tab, "dario")
+  expect tab.count(css(".trade-badge")) > 0 and tab.count(css(".restart")) == 0
+  for guest in ["orso", "nives"] { pick(tab, guest) }
+
+  // Chiara and Marco are next to Nives. Alba, Bruno and Livia aren't, so they need a new chain.
+  expect tab.count(css(".trade-badge")) == 5 and tab.count(css(".restart")) == 3
+  expect tab.count(css(".restart[aria-label^='Start again']")) == 3
+  expect tab.is_visible("Pass the mask to Marco, in 3 trades")
+  tab.click("Start again, and pass the mask to Bruno, in 1 trade")
+  expect tab.texts(css(".plan li")) == ["Dario gets the Sun Fox", "Bruno gets the Sun Heron"]
+}
+
+test "no badge covers a link's number, on any screen" {
+  set_time_limit(120s)
+  tab = open_tab("/")
+  for (width, height) in [(340, 640), (844, 390), (1280, 720)] {
+    tab.resize(width, height)
+
+    // Between them, these have links that are level, upright and on both diagonals.
+    for chain in ["dario nives orso marco", "dario orso chiara bruno", "chiara orso"] {
+      for guest in chain.words() { pick(tab, guest) }
+      for badge in tab.bounding_boxes(css(".trade-badge")) {
+        expect tab.bounding_boxes(css(".trade-number circle")).all(box => not box.overlaps(badge))
+      }
+
+      tab.click("Cancel")
+    }
+  }
+}
