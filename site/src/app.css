@@ -13,7 +13,7 @@ main {
 
 header { grid-area: header; display: grid; gap: 0.6rem }
 .stage { grid-area: stage }
-.turn { grid-area: turn; display: flex; flex-direction: column; gap: 0.75rem; min-height: 0 }
+.turn { grid-area: turn; position: relative; display: flex; flex-direction: column; gap: 0.75rem; min-height: 0 }
 .past { grid-area: past; display: grid; min-height: 0; max-height: 20rem; padding-top: 0.5rem }
 
 h1 { color: var(--ivory); font-size: 1.5rem; line-height: 1.05; text-align: center }

@@ -91,3 +91,14 @@ test "when both houses slipped, it's the loser's last slip that's shown" {
   last = marks.find_last_where(is_marked => is_marked) else panic("there are two")
   expect status(tab) == "After turn {last} of {marks.size}"
 }
+
+test "a double click between the past and the finale can't erase any turns" {
+  (width, height) = each((390, 800), (844, 390), (1280, 720))
+  tab = open_match(match_a)
+  tab.resize(width, height)
+  wait(1s)
+  tab.double_click("See where it turned")
+  tab.click("Back")
+  tab.double_click("Return to the present")
+  expect chronicle(tab).size == 14
+}

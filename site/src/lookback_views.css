@@ -10,7 +10,7 @@
   font-size: 0.9rem;
 }
 
-h3 { font-size: 1rem }
+h3 { flex: 1; font-size: 1rem }
 .row { --gap: 0.4rem }
 
 /* Each line has the color and the stroke of its arrow on the board. */

@@ -25,9 +25,13 @@ pub view Steps() {
   </div>
 }
 
+// The way back is at the top, so that a double click on it can't land on the finale's "Play again".
 pub view LookCard() {
   <div class="look-card">
-    <h3>"Looking back"</h3>
+    <div class="row">
+      <h3>"Looking back"</h3>
+      <button class="primary small" on.click={lookback.leave()}>"Return to the present"</button>
+    </div>
     <p>
       if lookback.turns.last() is some(turn) {
         {story.tell(turn.before, turn.move)}
@@ -36,12 +40,9 @@ pub view LookCard() {
       }
     </p>
     if verdict.slip_ahead is some((slip, better)) { <SlipNote slip={slip} better={better}/> }
-    <div class="row">
-      <button class="primary small" on.click={lookback.leave()}>"Return to the present"</button>
-      if game.record.puzzle() is none {
-        <button class="small" on.click={lookback.play_on()}>"Play on from here"</button>
-      }
-    </div>
+    if game.record.puzzle() is none {
+      <button class="small" on.click={lookback.play_on()}>"Play on from here"</button>
+    }
   </div>
 }
 
