@@ -1,5 +1,6 @@
 // Starting, undoing and finishing a match.
 import test_tabs { css, open_tab, wait }
+import ./cases { match_a, match_c, only }
 import ./cast { Guest }
 import ./position { Move }
 import ./record { Record }
@@ -28,6 +29,19 @@ test "canceling the dialog keeps the match" {
   tab.click("The Doge")
   tab.click("Cancel")
   expect status(tab) == "Moon to move" and chronicle(tab).size == 1
+}
+
+test "the dialog says when dealing will replace an unfinished match, even behind a puzzle" {
+  set_time_limit(120s)
+  (record, is_unfinished) = each((match_c, true), (match_a, false), (only(match_a, 0), false))
+  tab = open_match(record)
+  tab.click("New match")
+  expect tab.is_visible("Dealing will replace your unfinished match.") == is_unfinished
+
+  for target in ["Cancel", "Puzzles", "The loan", "New match"] { tab.click(target) }
+  expect tab.has_text(css("dialog"), "waiting behind this puzzle") == is_unfinished
+  tab.click("Deal the masks")
+  expect tab.count(css("dialog, .puzzle-card")) == 0 and chronicle(tab).is_empty()
 }
 
 test "a new match that starts while the computer thinks doesn't get its move" {

@@ -17,6 +17,7 @@ const thinking_time = 400ms
 live saved = storage.slot("progress", Progress())
 pub live latest = @saved.value.current()
 pub live usual_rival = @saved.value.ongoing.rival
+pub live has_unfinished_match = @saved.value.ongoing.is_unfinished()
 pub live solved = @saved.value.solved
 
 // The page lags behind the latest record while a move plays out. All that it shows comes from

@@ -62,6 +62,15 @@ pub view NewMatch(on.close) {
           }
         </fieldset>
       }
+      if game.has_unfinished_match {
+        <p class="alert warning">
+          if game.record.puzzle() is none {
+            "Dealing will replace your unfinished match."
+          } else {
+            "Dealing will replace the unfinished match that's waiting behind this puzzle."
+          }
+        </p>
+      }
       <footer>
         <button type="button" on.click={on.close()}>"Cancel"</button>
         <button class="primary">"Deal the masks"</button>

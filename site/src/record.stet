@@ -63,6 +63,12 @@ pub fn Record.puzzle(self) -> Puzzle? {
   puzzle
 }
 
+// Somebody has moved, and nobody has won.
+pub fn Record.is_unfinished(self) -> Bool {
+  replayed = @replay()
+  not replayed.turns.is_empty() and replayed.position.winner() is none
+}
+
 // A puzzle ends with Moon's reply to Sun's last turn, since that may be what lands the winner.
 pub fn Record.is_out_of_turns(self) -> Bool {
   @puzzle() is some(puzzle) and @replay().turns.size >= 2 * puzzle.turns
