@@ -120,6 +120,19 @@ test "the rules open and close" {
   expect not tab.is_visible("No dawdling")
 }
 
+test "the rules explain bows, sure wins and slips" {
+  tab = open_tab("/")
+  tab.click("How to play")
+  expect tab.count(css("dialog .bow")) == 1
+  for words in [
+    "A pink bow marks a guest who has just traded",
+    "sure win when it wins within the next seven turns",
+    "slip when it leaves the rival the winner or with a sure win",
+  ] {
+    expect tab.has_text(css("dialog"), words)
+  }
+}
+
 test "a turn can be played and undone from the keyboard" {
   tab = open_match(Record { rival: :friend })
   tab.focus(css("#guest-alba"))

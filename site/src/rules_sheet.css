@@ -5,3 +5,4 @@ p { margin-block: 0.3rem 0.6rem }
 b { color: var(--bright) }
 
 .example { --portrait-size: 4.5rem; display: flex; align-items: center; gap: 0.9rem }
+.sample-bow { flex: none; width: 2.2rem }
