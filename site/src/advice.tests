@@ -116,3 +116,15 @@ test "a hint announces a sure win, for either house" {
 test "a puzzle's hint is just the move" {
   expect hint_in(Record { start: :puzzle(:right_guest) }) == ["Hint: Sun poles Bruno to the ball."]
 }
+
+test "advice for one position is never shown for another" {
+  (one, other) = (open_match(only(match_a, 6)), open_tab("/"))
+  one.click("Hint")
+  wait(1s)
+  expect one.count(css(".hint")) == 1 and one.count(css(".ideas button")) == 1
+  changer = if each(true, false) { one } else { other }
+  changer.click("Undo")
+  wait(1s)
+  expect one.count(css(".hint")) == 0 and one.texts(css(".ideas")) == other.texts(css(".ideas"))
+  expect not one.screen().contains("Nives → Dario → Orso")
+}
