@@ -116,16 +116,25 @@ view TradePlan() {
   <div class="note plan">
     <div class="confirm-trade">
       <h3>"If you trade"</h3>
-      <button id="make-trade" class="primary small" on.click={
-        hand.make_trade()
-        Window.focus("gondolas")
-      }>
+      <button
+        id="make-trade"
+        class="primary small"
+        on.click={
+          hand.make_trade()
+          Window.focus("gondolas")
+        }
+      >
         if hand.chain.size == 2 { "Make the trade" } else { "Make {hand.chain.size - 1} trades" }
       </button>
-      <button class="small" on.click={
-        hand.clear()
-        Window.focus("gondolas")
-      }>"Cancel"</button>
+      <button
+        class="small"
+        on.click={
+          hand.clear()
+          Window.focus("gondolas")
+        }
+      >
+        "Cancel"
+      </button>
     </div>
     <ul>
       for guest in hand.chain {

@@ -23,6 +23,7 @@ pub fn Solver.allow(edit self, questions: Size) { @allowance = questions }
 
 pub fn Solver.wins(edit self, position: Position, house: House, turns: Turns) -> Bool {
   claim if succeeds { result == wins_within(position, house, turns) }
+  claim never panics except ["deep recursion"]
 
   if position.winner() is some(winner) { return winner == house }
   if poles_needed(position, house) > turns {
@@ -44,6 +45,7 @@ pub fn Solver.wins(edit self, position: Position, house: House, turns: Turns) ->
 fn Solver.search(edit self, position: Position, house: House, turns: Turns) -> Bool {
   proved require position.winner() is none and turns > 0
   claim if succeeds { result == wins_within(position, house, turns) }
+  claim never panics except ["deep recursion"]
 
   wanted = position.turn == house
 
@@ -81,6 +83,7 @@ pub fn Solver.first_with(
   wins: Bool,
 ) -> Move? {
   proved require every move in moves { position.is_legal(move) }
+  claim never panics except ["deep recursion"]
   claim if succeeds and result is some(move) {
     moves.has(move) and wins_within(position.after(move), house, turns) == wins
   }
