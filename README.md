@@ -2,7 +2,7 @@
 
 A board game at a canal masquerade, as a web page of HTML and SVG. Sun and Moon each have four guests, and the first house to land two of its own at the ball wins. The mask decides who commands a guest and how she moves, while the face beneath decides who scores.
 
-Play against three levels of computer or a friend at the same screen, or work through seven puzzles that each teach a trick. The match and the solved puzzles are kept in the browser. If another tab has changed the match first, a late move, Undo or fresh start is dropped, and the page catches up.
+Play against three levels of computer or a friend at the same screen, or work through seven puzzles that each teach a trick. The match and the solved puzzles are kept in the browser. If another tab has changed the match first, a late move, Undo, playing on or fresh start is dropped, and the page catches up.
 
     stet run --watch    # serves it at http://127.0.0.1:8080
     stet test           # checks the code and runs its tests, some of them in Chromium
@@ -13,9 +13,11 @@ It's written in Stet, whose pages are experimental. It has only been tried in Ch
 
 ## Using it
 
-Pick anyone in one of your masks. Then pick a lit square to pole there, or a pink badge to plan a trade. The page finds the shortest chain of trades to that guest, and shows who would wear what before you confirm. Click more guests to lengthen the chain, or one that's in it to shorten it. "Trades to consider" lists chains that would win back a guest, get one past a guard, or take one of your rival's. Pick a rival's gondola to see where it could go.
+Pick anyone in one of your masks. Then pick a lit square to pole there, or a pink badge to plan a trade. The page finds the shortest chain of trades to that guest, and shows who would wear what before you confirm. Click more guests to lengthen the chain, or one that's in it to shorten it. A dark badge starts the chain again. "Trades to consider" lists chains that would win back a guest, get one past a guard, or take one of your rival's. Pick a rival's gondola to see where it could go.
 
-Everything works from the keyboard too. U undoes, H gives a hint, and ? shows the rules.
+Pick a turn in the chronicle to look back at it. Once a match is won, its slips are marked there.
+
+Everything works from the keyboard too. U undoes, H gives a hint, the left and right arrows look back and forward, and ? shows the rules.
 
 ## The rules
 
@@ -37,7 +39,7 @@ The brief left most of these open, so they're this page's own.
 - **Once a match is won,** and not before, the chronicle marks every slip by either house. The position before a slip names and draws it, with a move that wasn't one. "See where it turned" goes to the position before the loser's last slip, and if there was none, the finale says so.
 - **"Trades to consider"** lists no slip, and no trade after which a player who had a sure win has none. Each aim gets the shortest chain that's left, or is left out, and each entry names the player's own guests whom it lends away. A chain that serves several aims is listed once, and there are at most three entries.
 - **A hint** starts a quickest sure win if there is one. If every move leaves the rival the winner or with a sure win, it holds out longest. Otherwise it's no slip. It says which of these it is, and in the last case what the move does for the player.
-- **Nothing is shown until it's certain,** and the page goes on working meanwhile.
+- **Nothing is shown until it's certain,** and the page goes on working meanwhile. The most crowded match that was tried took under a second to judge, or three seconds when the worker couldn't be loaded.
 - **Puzzles aren't judged.** They have no marks and no "Play on from here", and their hint is the Doge's move.
 
 ### Looking back
@@ -57,24 +59,32 @@ These hold for every position and every move. The rules of a turn are written ou
 - **Scoring follows the face.** A house has won just when two of its own guests are at the ball. Only a pole lands anyone, both houses can't have won, and no move is accepted after a win. (position.stet)
 - **Every match ends with a winner,** however it's played. (ending.stet)
 - **The opponent never lands your second guest while it has a legal move that doesn't,** at any level. So if you've won after its move, you'd have won after any other. Its move is always legal, and it has one until the match is won. That's because each move that the search proposes is checked, and replaced if it's unsafe. The search chooses from just the legal moves and never panics, but how well it chooses isn't proved. (opponent.stet, search.stet, moves.stet)
-- **Nothing else is saved as the computer's move.** A saved match can only be begun afresh, taken back, or given one more legal move, and on the computer's turn that move keeps the rule above. A valid move, an Undo or a fresh start is saved just when the match or puzzle in play is still the one that its tab saw. (progress.stet)
+- **Nothing else is saved as the computer's move.** A saved match can only be begun afresh, taken back, cut short by playing on, or given one more legal move, and on the computer's turn that move keeps the rule above. A valid move, an Undo or a fresh start is saved just when the match or puzzle in play is still the one that its tab saw. (progress.stet)
 - **A puzzle never takes the place of your match,** which is as you left it when you come back. A puzzle is marked as solved just when it's won within its turns, and then it stays so. (progress.stet)
 - **A saved match is replayed by the rules,** move by move, up to the first that's illegal. Undo goes back to just before the latest move that a person made, whenever there's one. (record.stet)
+- **The solver finds a sure win just when there is one,** and never panics. Sure wins and slips are defined apart from it, over every line of play. (sure_win.stet, solver.stet)
+- **A review calls a move a slip just when it is one,** and the move that it offers instead is legal and leaves the rival neither the winner nor with a sure win. The slip that it gives as a house's last is its last, and it gives none only if there was none. (slips.stet)
+- **A match's hint is legal and is no slip.** It announces a sure win just when the player has one, and then starts a quickest. It calls the match lost just when every move leaves the rival the winner or with a sure win, and then no move holds out longer. (hints.stet)
+- **A suggested trade is legal, is no slip, and gives up no sure win.** (planner.stet)
+- **Playing on keeps exactly the turns that it's told to,** with the same deal, rival and houses, and ends in the position that the next turn was played from. It's saved just when the match is still the one that its tab saw, and never for a puzzle. The compiler also checks that showing an earlier turn doesn't touch the browser's storage. (progress.stet, record.stet, lookback.stet)
 - **A chain that's planned to a guest** is legal, goes on from the guests that you've picked, and ends at that guest. Its legality and its end are checked on every call. (planner.stet)
 - **No note is played until the browser says that it allows sound,** so none is held back to come out later. The code that asks the browser has only been tried by hand. (chimes.stet)
 
 ### Where the proofs stop
 
-- Apart from that one about the search, they're about calls that return. Nothing proves how long the search takes, or that the stack has room for its eight turns.
+- Apart from those that rule out a panic, they're about calls that return. Nothing proves how long the search or the solver takes, or that the stack has room for their eight turns.
 - They take the tables of guests and masks in cast.stet as given.
-- They stop short of game.stet and the views. The compiler does keep those from writing a `Progress`'s fields, making a `Choice` or calling the search, and keeps the views from the browser's storage. game.stet or chimes.stet could still replace the whole save. A save that was edited by hand may hold any legal moves, for either side.
+- They stop short of the page's state and its views. The compiler does keep those from writing a `Progress`'s fields, making a `Choice` or a `Review`, or calling the search, and keeps the views from the browser's storage. game.stet or chimes.stet could still replace the whole save. A save that was edited by hand may hold any legal moves, for either side.
 - A browser has no lock on its storage, so if two tabs save within a few milliseconds, one change may still be lost.
 
 ## What's only tested
 
 - That the 24 deals differ and are mirrored, by trying them all.
 - That play stops when a puzzle is out of turns.
-- That the planner finds a chain whenever there's one, that it's the shortest, and that each suggested trade does what it says.
+- That the planner finds a chain whenever there's one, and that it's the shortest.
+- That each aim gets the shortest chain that's left, and is left out only if there's none, and that each suggested trade does what it says and names whom it lends away.
+- The words in which a hint says what it does for the player.
+- That the page shows each verdict and piece of advice for the position that it was found for, that it plays on from the turn that it's showing, and which changes end a look back. Judging without a worker has only been tried by hand, though pausing the solver is tested.
 - That each puzzle has just one first move that wins in time, by trying every line of play.
 - How well the opponent plays, including that no level lets you win with your next move if it could stop that.
 - All of the page itself: what it draws and says, that it asks the opponent at the right level and plays its answer, undo, saving, and two tabs at once, including one that's behind. One whole match is played by clicks, with the masks, command and score read back after every turn. Which kind of sound goes with each move is tested, as is turning them off, but nobody has listened to them.
@@ -87,9 +97,10 @@ It's all in site/src.
 |-|-|
 | The rules | cast, canal, wardrobe, fleet, bridge, position, moves, setup, ending |
 | Thinking and explaining | search, opponent, planner, story, puzzles |
+| Judging | sure_win, solver, slips, hints |
 | What's saved | record, progress |
-| The page's state | game, hand, chimes, speaker |
-| The picture | layout, scene, scenery, figures, marks, board, targets, finale |
-| Around it | app, status, advice, legend, controls, new_match, puzzle_views, rules_sheet |
+| The page's state | game, hand, lookback, verdict, judging, chimes, speaker |
+| The picture | layout, scene, scenery, figures, marks, board, targets |
+| Around it | app, status, advice, lookback_views, finale, legend, controls, new_match, puzzle_views, rules_sheet |
 
 The page uses Stet's look, icons, dialogs and shortcuts. It leaves extra/undo, because a match is saved as its moves, so Undo just drops the last ones and still works after a reload. It leaves toasts and tooltips, because what happened stays in the chronicle, and a guest's details, with what each guard will say to her, are in a card that a finger or a key can open too.
