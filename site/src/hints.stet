@@ -1,5 +1,4 @@
 // The move that a hint gives in a match, and the reason for it.
-import ./ending { play_goes_on }
 import ./moves { legal_moves }
 import ./position { Move, Position }
 import ./solver { Solver, forward_poles }
@@ -41,8 +40,6 @@ pub fn advise(edit solver: Solver, position: Position, proposed: Move?) -> Hint 
 
   moves = candidates(position, proposed)
   for turns in 0..horizon {
-    invariant not wins_within(position, position.turn, turns)
-
     if solver.first_with(position, moves, position.turn, turns, true) is some(move) {
       proof wins_later_too(position, position.turn, turns + 1, horizon)
       proof only_one_wins(position.after(move), position.turn, turns, horizon)
@@ -101,7 +98,6 @@ fn candidates(position: Position, proposed: Move?) -> List<Move> {
   proved require position.winner() is none
   claim result.size > 0 and every move: Move { result.has(move) == position.is_legal(move) }
 
-  proof play_goes_on(position)
   var moves = forward_poles(position) + legal_moves(position)
   if proposed is some(move) and position.allows(move) { moves.insert(0, move) }
   moves

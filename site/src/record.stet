@@ -119,8 +119,6 @@ pub proof fn cut_keeps_turns(whole: Record, cut: Record) {
     prove every at in 0..=kept.turns.size {
       (kept.turns.get(at)?.before else kept.position) == all.turns[at].before
     }
-
-    prove kept.turns.size == count
   }
 }
 

@@ -61,6 +61,7 @@ fn Solver.search(edit self, position: Position, house: House, turns: Turns) -> B
         not wins_within(position.after(move), house, turns - 1)
       }
     } by {
+      // A trade or a wait uses up a turn, and leaves as many poles to make.
       only_poles_gain(position, house, move)
       needs_its_poles(position.after(move), house, turns - 1)
     }
