@@ -2,7 +2,7 @@
 
 A board game at a canal masquerade, as a web page of HTML and SVG. Sun and Moon each have four guests, and the first house to land two of its own at the ball wins. The mask decides who commands a guest and how she moves, while the face beneath decides who scores.
 
-Play against three levels of computer or a friend at the same screen, or work through seven puzzles that each teach a trick. The match and the solved puzzles are kept in the browser. If another tab has changed the match first, a late move, Undo, playing on or fresh start is dropped, and the page catches up.
+Play against four levels of computer or a friend at the same screen, or work through seven puzzles that each teach a trick. The match and the solved puzzles are kept in the browser. If another tab has changed the match first, a late move, Undo, playing on or fresh start is dropped, and the page catches up.
 
     stet run --watch    # serves it at http://127.0.0.1:8080
     stet test           # checks the code and runs its tests, some of them in Chromium
@@ -31,6 +31,15 @@ The brief left most of these open, so they're this page's own.
 - **The deal** shuffles the four figures at each new match, and gives both houses the same, mirrored. Sun moves first.
 - **The computer never hands you the match** while it has another move. That means landing your second guest. It may land your first.
 - **There's no Redo.** New match asks no second question, but its dialog says when dealing will replace an unfinished match, even one behind a puzzle. A match in which nobody has moved doesn't count.
+
+### The Gondolier
+
+This rival has one plain habit, so that a beginner can foresee its move. It doesn't plan, and leaves nothing to chance. New match lists it first, but a first visit meets the Novice.
+
+- **It takes the pole that ends in the highest row,** whichever house the guest belongs to. The ball is row 7, and what the guards do afterwards doesn't count.
+- **Among poles to the same row,** it prefers a guest of its own house, then the name that's first in the alphabet, then the square furthest to the left.
+- **With no pole to make, it makes a single trade.** It starts from the first guest in the alphabet who can start one, and trades with the first who can trade with her. Failing that, it waits.
+- **It passes over a pole that would land your second guest,** and takes the next move by the same habit, even if that's a trade. Only when every move would hand you the match does it make one, again by its habit. The Gondolier's ticket doesn't mention this, but the brief promises it of every opponent.
 
 ### Slips and advice
 
