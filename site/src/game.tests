@@ -1,13 +1,13 @@
 // The computer's part in a match, and what's saved when another tab has got there first.
 import json
 import random
-import test_tabs { BrowserTab, css, wait }
+import test_tabs { BrowserTab, css, open_tab, wait }
 import ./cast { House }
 import ./moves { legal_moves }
 import ./puzzles { Puzzle }
 import ./record { Record }
 import ./setup { square_named }
-import ./visitor { chronicle, drawn_at, open_match, pick, pole, saved_text }
+import ./visitor { chronicle, drawn_at, open_match, pick, pole, saved_text, status }
 
 with test_tabs
 
@@ -29,6 +29,19 @@ test "the page plays the move that the opponent chooses, at the match's own leve
   tab = open_match(kept)
   wait(3s)
   expect saved_match(tab).moves == kept.moves + [choice.move]
+}
+
+// The text is as the page wrote it before there was a Gondolier.
+test "an old save opens against the rival that it had, with all of its turns" {
+  (name, title) = each(("novice", "The Novice"), ("courtier", "The Courtier"), ("doge", "The Doge"))
+  text = `{"ongoing":{"start":{"deal":16},"rival":{"computer":["LEVEL","sun"]},"seed":639468,"moves":[{"trade":["bruno","dario","orso"]},{"pole":["livia",{"lane":5,"row":1}]},{"pole":["bruno",{"lane":3,"row":3}]}]},"solved":[]}`
+  tab = open_tab("/")
+  tab.store(:local, "progress", text.replace("LEVEL", name))
+  tab.reload()
+  expect tab.texts(css(".player small")) == [title, "You"] and status(tab) == "Your move"
+  expect chronicle(tab).size == 3 and chronicle(tab)[1] == "Moon poles Livia to f2."
+  tab.click("New match")
+  expect tab.is_checked(title) and tab.is_checked("Moon")
 }
 
 // A match in which Moon, played by the computer, could land the winning guest for Sun but needn't.

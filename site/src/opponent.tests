@@ -1,3 +1,4 @@
+import ./cases { written_move }
 import ./cast { House }
 import ./helpers { random_match }
 import ./moves { legal_moves }
@@ -97,5 +98,30 @@ test "whatever is proposed, the match is only handed over when every move would"
       chosen = safeguard(position, proposed) else panic("there's a legal move")
       expect (position.after(chosen).winner() != position.turn.rival()) == has_safe_move
     }
+  }
+}
+
+// These were recorded before there was a Gondolier.
+test "the Novice, the Courtier and the Doge play as they always have" {
+  set_time_limit(120s)
+  (level, moves) = each(
+    (
+      Level.novice,
+      "Bruno → Chiara → Nives → Orso, Marco d3, Dario e3, Chiara → Orso → Dario → Marco, Bruno → Alba, Livia e2, Bruno d4, Nives → Orso → Livia, Bruno b7, Orso b4, Nives → Livia → Dario → Marco, Orso d7, Marco b4, Dario → Livia, Chiara d2, Dario d4",
+    ),
+    (
+      Level.courtier,
+      "Dario → Bruno → Alba, Orso b3, Bruno d4, Marco d3, Dario c3, Marco c4, Bruno b7, Marco b6, Dario d4, Nives d3, Dario d6, Marco c7, Dario c7",
+    ),
+    (
+      Level.doge,
+      "Dario → Bruno → Alba, Marco d3, Bruno d4, Marco c4, Dario d3, Nives → Orso → Dario",
+    ),
+  )
+
+  var position = opening(5)
+  for at, move in moves.split(',').list().map(written_move) {
+    expect choose(position, level, 7 + at)?.move == move
+    position = position.after(move)
   }
 }
