@@ -1,5 +1,5 @@
-// Four matches between friends whose slips and sure wins were worked out apart from this program.
-import ./cast { Figure, Guest }
+// Matches whose slips, sure wins and Gondolier's moves were worked out apart from this program.
+import ./cast { Figure, Guest, House }
 import ./position { Move, Position }
 import ./record { Record }
 import ./setup { deals, opening, square_named }
@@ -28,6 +28,45 @@ pub const match_d = written_match(
   "Dario → Orso → Chiara → Bruno, Marco d3, Bruno d4, Marco c4, Bruno b7, Nives → Orso → Dario, Alba a3, Orso b4, Alba a4, Orso d7, Chiara d2, Marco d6, Nives → Dario, Marco e7",
 )
 
+// Each of these is named for what the Gondolier's last turn shows.
+pub const own_guest =
+  against_gondolier(:moon, [:heron, :fox, :jester, :lion], "Bruno → Dario → Orso → Nives, Marco c4")
+
+pub const rows_dario = against_gondolier(
+  :moon,
+  [:lion, :heron, :jester, :fox],
+  "Dario → Orso → Marco, Dario a4, Alba a2, Dario c7",
+)
+
+pub const higher_row = against_gondolier(
+  :sun,
+  [:heron, :jester, :lion, :fox],
+  "Dario a4, Marco → Orso → Chiara → Nives, Orso d4",
+)
+
+pub const no_pole = against_gondolier(
+  :sun,
+  [:fox, :heron, :lion, :jester],
+  "Bruno b3, Orso c3, Bruno b4, Orso → Dario, Orso c4, Nives d2, Alba c3, Nives d4, Alba → Bruno",
+)
+
+pub const no_move = against_gondolier(
+  :sun,
+  [:fox, :jester, :lion, :heron],
+  "Bruno a3, Marco e3, Bruno a4, Marco d4, Alba c3, Orso → Dario, Alba b4, Livia d3, Orso b3, Livia e4, Alba → Bruno, Nives d3, wait",
+)
+
+// Turns 10 and 11 are the only slips.
+pub const gondolier_wins = against_gondolier(
+  :moon,
+  [:fox, :heron, :jester, :lion],
+  "Dario c4, Orso d4, Bruno b3, Marco c3, Bruno → Dario → Orso, Dario c7, Orso f6, Marco a4, Bruno b4, Marco a6, Orso f7, Marco a7",
+)
+
+fn against_gondolier(house: House, figures: [Figure], moves: Str) -> Record {
+  Record { ..written_match(figures, moves), rival: :computer(:gondolier, house) }
+}
+
 // The figures are those dealt to Alba, Bruno, Chiara and Dario.
 fn written_match(figures: [Figure], moves: Str) -> Record {
   for deal in 0..deals {
@@ -42,8 +81,9 @@ fn written_match(figures: [Figure], moves: Str) -> Record {
   panic("no deal has those figures")
 }
 
-// Reads a pole such as "Orso b3", or a chain such as "Nives → Dario".
+// Reads a pole such as "Orso b3", a chain such as "Nives → Dario", or "wait".
 pub fn written_move(text: Str) -> Move {
+  if text.trim() == "wait" { return :wait }
   if text.words().list() is [guest, square] {
     return :pole(guest_named(guest), square_named(square))
   }

@@ -6,9 +6,10 @@ import ./opponent { Level }
 import ./record { Rival }
 
 table description(level: Level) -> Str {
-  :novice   => "Looks one reply ahead, and is easily distracted."
-  :courtier => "Sees most tricks coming."
-  :doge     => "Plots several turns ahead."
+  :gondolier => "Rows whoever can get nearest the ball, even your guests."
+  :novice    => "Looks one reply ahead, and is easily distracted."
+  :courtier  => "Sees most tricks coming."
+  :doge      => "Plots several turns ahead."
 }
 
 fn level_of(rival: Rival) -> Level? {

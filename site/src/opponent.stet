@@ -1,14 +1,17 @@
-// The computer's choice of move. The search proposes one, and a small proved check decides.
+// The computer's choice of move. The search proposes one, and a small proved check decides. The
+// Gondolier doesn't search, and its habit is proved to pass that check.
 import json { Json }
 import ./canal { Square, ball_row }
 import ./cast { Guest }
+import ./gondolier
 import ./position { Move, Position }
 import ./search
 
-pub table Level | title: Str | depth: Int | blur: Int {
-  novice        | "Novice"   | 2          | 70
-  courtier      | "Courtier" | 4          | 20
-  doge          | "Doge"     | 8          | 6
+pub table Level | title: Str  | depth: Int | blur: Int {
+  gondolier     | "Gondolier" | 0          | 0
+  novice        | "Novice"    | 2          | 70
+  courtier      | "Courtier"  | 4          | 20
+  doge          | "Doge"      | 8          | 6
 }
 
 pub Level is Json
@@ -25,12 +28,27 @@ pub type Choice { pub readonly position: Position, pub readonly move: Move }
 pub fn choose(position: Position, level: Level, seed: Int) -> Choice? {
   claim (result is none) == (position.winner() is not none)
   claim if result is some(choice) { identical(choice.position, position) }
+  claim if level == :gondolier and result is some(choice) {
+    gondolier.is_habit(position, choice.move)
+  }
 
   // A panic would leave the computer thinking forever. The search recurs only to a level's depth.
   claim never panics except ["deep recursion"]
 
+  if level == :gondolier {
+    return Choice { position, move: try gondolier.habitual_move(position) }
+  }
+
   proposed = search.best_move(position, level.depth, level.blur, budget, seed)
   Choice { position, move: try safeguard(position, proposed) }
+}
+
+// In the same position, the Gondolier always makes the same move.
+pub proof fn gondolier_is_foreseeable(position: Position, seed: Int, other_seed: Int) {
+  claim if choose(position, :gondolier, seed) returns one
+      and choose(position, :gondolier, other_seed) returns other {
+    one?.move == other?.move
+  }
 }
 
 // A sound choice is a legal move, if there's any. It hands the rival the match only if every legal
@@ -43,7 +61,7 @@ pub spec fn is_sound(position: Position, choice: Move?) -> Bool {
 
 // The move lands one of the rival's guests, and another of them is at the ball already. This is
 // kept apart from hands_over, so that one slip can't change both the rule and its check.
-spec fn is_fatal(position: Position, move: Move) -> Bool {
+pub spec fn is_fatal(position: Position, move: Move) -> Bool {
   move is :pole(guest, to)
     and to.row == ball_row
     and guest.house != position.turn

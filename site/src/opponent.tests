@@ -17,7 +17,7 @@ test "a fatal proposal is replaced by a safe move" {
   fatal = Move.pole(:bruno, square_named("a7"))
   expect hands_over(position, fatal)
   expect safeguard(position, fatal) is some(move) and not hands_over(position, move)
-  expect choose(position, each(:novice, :courtier, :doge), 1) is some(choice)
+  expect choose(position, each(:gondolier, :novice, :courtier, :doge), 1) is some(choice)
     and choice.move != fatal
 }
 
@@ -41,7 +41,7 @@ test "even the weaker levels take a win that's there" (seed: u8) {
   for position in random_match(seed) {
     wins = legal_moves(position).filter(move => position.after(move).winner() == position.turn)
     if wins.is_empty() { continue }
-    for level in [Level.novice, :courtier] {
+    for level in [Level.gondolier, :novice, :courtier] {
       expect choose(position, level, seed) is some(choice) and wins.has(choice.move)
     }
   }
@@ -53,7 +53,7 @@ fn lets_rival_win(position: Position, move: Move) -> Bool {
   next.winner() == rival or legal_moves(next).any(reply => next.after(reply).winner() == rival)
 }
 
-test "no level lets you win with your next move, if it could stop that" {
+test "no level that plans lets you win with your next move, if it could stop that" {
   set_time_limit(120s)
   level = each(Level.novice, :courtier, :doge)
   var tried = 0
