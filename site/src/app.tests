@@ -49,7 +49,7 @@ test "a gondola stops at the bridge, and then slides under it" {
   expect drawn_at(tab, "bruno") == "418px 489px"
   wait(1s)
   expect drawn_at(tab, "bruno") == "418px 321px" and status(tab) == "Moon to move"
-  expect chronicle(tab) == ["Sun poles Bruno to d4. Bruno slips under the bridge."]
+  expect chronicle(tab) == ["Sun poles Bruno to d4. Bruno passes under the bridge."]
 }
 
 test "a match outlasts a reload, even in the middle of a move" {

@@ -15,7 +15,7 @@ test "picking a turn shows the board and the score as they were after it" {
   expect drawn_at(tab, "marco") == "306px 321px" and drawn_at(tab, "bruno") == "112px 86px"
   expect tab.name_of(css("#guest-marco")).ends_with("on c5") and tab.count(css(".finale")) == 0
   expect tab.texts(css(".chronicle [aria-current=true]"))
-    == ["Moon poles Marco to c4. Marco slips under the bridge."]
+    == ["Moon poles Marco to c4. Marco passes under the bridge."]
 
   tab.click("Forward")
   expect status(tab) == "After turn 7 of 14" and tab.count(css(".bow")) == 2

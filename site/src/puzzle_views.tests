@@ -58,7 +58,7 @@ test "a lent guest passes the guard, and the rival is forced to land her" {
   tab = open_tab("/")
   open_puzzle(tab, "The loan")
   for guest in ["alba", "bruno", "marco"] { pick(tab, guest) }
-  expect tab.has_text(css(".plan"), "Alba slips under the bridge.")
+  expect tab.has_text(css(".plan"), "Alba passes under the bridge.")
   tab.click("Make 2 trades")
   wait(5s)
   pole(tab, "marco", "e4")

@@ -36,7 +36,7 @@ pub fn Effect.sentence(self) -> Text {
   match @change {
     :lent => "{name} now obeys {house.rival().title}."
     :regained => "{name} obeys {house.title} again."
-    :waved_through => "{name} slips under the bridge."
+    :waved_through => "{name} passes under the bridge."
     :let_through => "The canal is jammed, so the guards let {name} by."
     :landed => "{name} scores for {house.title}!"
   }

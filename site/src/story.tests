@@ -9,9 +9,9 @@ test "a trade tells who changes sides, and who gets past the guards" {
     "c4 sun_lion, d3 moon_fox, b1 sun_jester, a1 sun_heron, d4 moon_lion, f1 sun_fox, e1 moon_jester, d1 moon_heron"
   )
   expect tell(position, :trade([:alba, :livia]))
-    == "Sun trades Alba → Livia. Alba now obeys Moon. Livia now obeys Sun. Alba slips under the bridge. Livia slips under the bridge."
+    == "Sun trades Alba → Livia. Alba now obeys Moon. Livia now obeys Sun. Alba passes under the bridge. Livia passes under the bridge."
   expect tell(position, :trade([:alba, :bruno]))
-    == "Sun trades Alba → Bruno. Alba now obeys Moon. Bruno obeys Sun again. Alba slips under the bridge."
+    == "Sun trades Alba → Bruno. Alba now obeys Moon. Bruno obeys Sun again. Alba passes under the bridge."
 }
 
 test "a landing is credited to the face" {
