@@ -1,32 +1,14 @@
 // A whole match, played by clicks, with the board read back after every turn.
 import random
-import test_tabs { BrowserTab, css, wait }
+import test_tabs { BrowserTab, css }
 import ./cast { House }
 import ./moves { legal_moves }
-import ./position { Move, Position }
+import ./position { Position }
 import ./record { Record }
 import ./setup
-import ./visitor { drawn_at, open_match, pick, scores, status }
+import ./visitor { drawn_at, make_move, open_match, scores, status }
 
 with test_tabs
-
-fn make_move(tab: BrowserTab, move: Move) {
-  match move {
-    :pole(guest, to) => {
-      pick(tab, guest.name)
-      tab.click(css(".destination[aria-label*='{to.title()}']"))
-    }
-    :trade(chain) => {
-      pick(tab, chain[0].name)
-      tab.click("Pass the mask to {chain[1].title}, in 1 trade")
-      for guest in chain[2..] { pick(tab, guest.name) }
-      tab.click(css("#make-trade"))
-    }
-    :wait => tab.click("Wait a turn")
-  }
-
-  wait(2s)
-}
 
 fn expect_shown(tab: BrowserTab, position: Position) {
   expect tab.count(css("[data-mask]")) == 8

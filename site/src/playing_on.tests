@@ -1,18 +1,12 @@
 // Playing on from an earlier turn.
-import json
 import test_tabs { BrowserTab, css, open_tab, wait }
 import ./cases { match_a, match_c, only }
-import ./progress { Progress }
 import ./record { Record }
-import ./visitor { chronicle, open_match, pick_turn, saved_text, status }
+import ./visitor { chronicle, open_match, pick_turn, saved_match, saved_text, status }
 
 with test_tabs
 
 const lost_to_courtier = Record { ..match_a, rival: :computer(:courtier, :moon), seed: 5 }
-
-fn saved_match(tab: BrowserTab) -> Record {
-  json.decode<Progress>(tab.stored(:local, "progress") else "").ongoing
-}
 
 test "in an unfinished match the page asks first, and declining changes nothing" {
   tab = open_match(match_c)

@@ -2,7 +2,7 @@
 import test_tabs { BrowserTab, css, wait }
 import ./cases { match_a, match_b, match_c, match_d, only, written_move }
 import ./record { Record }
-import ./visitor { chronicle, open_match, pick, pick_turn, scores, status }
+import ./visitor { chronicle, marked, open_match, pick, pick_turn, scores, status }
 
 with test_tabs
 
@@ -10,16 +10,6 @@ fn open_judged(record: Record) -> BrowserTab {
   tab = open_match(record)
   wait(1s)
   tab
-}
-
-// The turns that are marked as slips, where the first is 1.
-fn marked(tab: BrowserTab) -> List<Int> {
-  var numbers = List<Int>()
-  for at, entry in chronicle(tab).reversed() {
-    if entry.starts_with("Slip ") { numbers.push(at + 1) }
-  }
-
-  numbers
 }
 
 test "the chronicle marks each slip, by either house, and only once the match is won" {

@@ -1,12 +1,18 @@
 // Steps and questions that the page tests share.
 import json
 import test_tabs { BrowserTab, css, open_blank_tab, wait }
+import ./position { Move }
+import ./progress { Progress }
 import ./record { Record }
 
 // What the browser keeps while this match or puzzle is going on.
 pub fn saved_text(record: Record) -> Text {
   field = if record.puzzle() is none { "ongoing" } else { "attempt" }
   "\{\"{field}\":{json.encode(record)}}"
+}
+
+pub fn saved_match(tab: BrowserTab) -> Record {
+  json.decode<Progress>(tab.stored(:local, "progress") else "").ongoing
 }
 
 // Opens the page with this match saved in the browser.
@@ -27,6 +33,24 @@ pub fn pole(tab: BrowserTab, guest: Str, square: Str) {
   wait(1s)
 }
 
+pub fn make_move(tab: BrowserTab, move: Move) {
+  match move {
+    :pole(guest, to) => {
+      pick(tab, guest.name)
+      tab.click(css(".destination[aria-label*='{to.title()}']"))
+    }
+    :trade(chain) => {
+      pick(tab, chain[0].name)
+      tab.click("Pass the mask to {chain[1].title}, in 1 trade")
+      for guest in chain[2..] { pick(tab, guest.name) }
+      tab.click(css("#make-trade"))
+    }
+    :wait => tab.click("Wait a turn")
+  }
+
+  wait(2s)
+}
+
 // Picks a turn in the chronicle, where the first is 1.
 pub fn pick_turn(tab: BrowserTab, turn: Int) {
   tab.click(css(".chronicle li:nth-last-child({turn}) button"))
@@ -35,6 +59,16 @@ pub fn pick_turn(tab: BrowserTab, turn: Int) {
 pub fn status(tab: BrowserTab) -> Text { tab.texts(css("h2[role=status]")).join("") }
 pub fn chronicle(tab: BrowserTab) -> List<Text> { tab.texts(css(".chronicle li")) }
 pub fn scores(tab: BrowserTab) -> List<Text> { tab.texts(css(".score")) }
+
+// The turns that are marked as slips, where the first is 1.
+pub fn marked(tab: BrowserTab) -> List<Int> {
+  var numbers = List<Int>()
+  for at, entry in chronicle(tab).reversed() {
+    if entry.starts_with("Slip ") { numbers.push(at + 1) }
+  }
+
+  numbers
+}
 
 // Where a guest or a mask is drawn, as in "translate: 82px 759px".
 pub fn drawn_at(tab: BrowserTab, piece: Str) -> Text {
