@@ -119,3 +119,41 @@ test "on a phone, picking a turn brings the board into sight, with the turn's nu
     expect 0.0 <= tab.bounding_box(css(part)).y < F64(height - 30)
   }
 }
+
+// Whether the chronicle shows the whole of the turn that's on the board. A list scrolls by whole
+// pixels, so its last row may be cut by a fraction of one.
+fn is_turn_in_view(tab: BrowserTab) -> Bool {
+  list = tab.bounding_box(css(".chronicle ol"))
+  row = tab.bounding_box(css(".chronicle [aria-current=true]"))
+  row.y > list.y - 1.0 and row.y + row.height < list.y + list.height + 1.0
+}
+
+test "the turn that's shown stays in view in the chronicle, and the board stays in sight" {
+  set_time_limit(120s)
+  (width, height) = each((1366, 768), (1024, 700), (844, 390), (390, 800))
+  tab = open_match(match_a)
+  tab.resize(width, height)
+  wait(1s)
+  tab.click("See where it turned")
+  wait(1s)
+  board = tab.bounding_box(css(".board"))
+  expect is_turn_in_view(tab) and board.y >= 0.0 and board.y + board.height <= F64(height)
+
+  // Back to the first turn, and then forward to the present.
+  for key in List.filled(5, "left") + List.filled(13, "right") {
+    tab.press(key)
+    expect is_turn_in_view(tab) and tab.bounding_box(css(".board")) == board
+  }
+
+  expect status(tab) == "Moon wins!"
+}
+
+test "the computer's reply doesn't push the turn that's shown out of view" {
+  set_time_limit(120s)
+  tab = open_match(Record { ..only(match_a, 13), rival: :computer(:gondolier, :moon) })
+  tab.resize(1366, 768)
+  for _ in 0..each(6, 7, 8) { tab.press("left") }
+  expect chronicle(tab).size == 13
+  wait(3s)
+  expect chronicle(tab).size == 14 and is_turn_in_view(tab)
+}

@@ -1,4 +1,5 @@
 // Whose turn it is, the score, and what has happened so far.
+import browser
 import ./cast { House }
 import ./figures { Emblem }
 import ./game
@@ -58,12 +59,29 @@ pub view LatestTurn() {
 }
 
 pub view Chronicle() {
+  var list: HTMLElement? = none
+
+  // The computer's reply adds a row, which may push the shown one out of view.
+  task follow_shown_turn {
+    run while lookback.is_active
+    restart on lookback.turns.size, game.turns.size
+
+    await next_draw()
+    if @list is some(list) { reveal_shown_turn(list) }
+  }
+
+  task return_to_latest_turn {
+    run while not lookback.is_active
+
+    Window.scroll("turns", 0, 0)
+  }
+
   <section class="chronicle" aria-label="The night so far">
     <h2>"The night so far"</h2>
     if game.turns.is_empty() { <p>"The lanterns are lit, and nobody has moved."</p> }
 
     // The newest turn is at the top, where it's seen without scrolling.
-    <ol reversed aria-live="polite">
+    <ol id="turns" reversed aria-live="polite" on.mount={@list = element}>
       for at, turn in reverse game.turns key at {
         <li class={turn.before.turn.name}>
           <button
@@ -78,4 +96,15 @@ pub view Chronicle() {
       }
     </ol>
   </section>
+}
+
+// Only the list is scrolled. On a phone, scroll_into_view would also take the board out of sight.
+fn reveal_shown_turn(list: HTMLElement) {
+  shown = list.query_selector("[aria-current=true]") else return
+  (frame, row) = (list.get_bounding_client_rect(), shown.get_bounding_client_rect())
+  if row.top < frame.top {
+    list.scroll_by(top: (row.top - frame.top).floor())
+  } else if row.bottom > frame.bottom {
+    list.scroll_by(top: (row.bottom - frame.bottom).ceil())
+  }
 }
