@@ -30,7 +30,10 @@ pub view Ribbon(scene: Scene, chain: [Guest], is_tied: Bool = false) {
 pub view TradeNumbers(scene: Scene, chain: [Guest]) {
   for at in 1..chain.size {
     (start, end) = (scene.point_of(chain[at - 1]), scene.point_of(chain[at]))
-    middle = Point { x: (start.x + end.x) / 2, y: (start.y + end.y) / 2 }
+
+    // In one lane, the upper guest's name is in the way, so the number goes just below her hull.
+    drop = if start.x == end.x { 9 } else { 0 }
+    middle = Point { x: (start.x + end.x) / 2, y: (start.y + end.y) / 2 + drop }
     <g class="trade-number" transform="translate({middle.x} {middle.y})">
       <circle r="12"/>
       <text y="5">"{at}"</text>

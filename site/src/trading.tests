@@ -138,3 +138,22 @@ test "no badge covers a link's number, on any screen" {
     }
   }
 }
+
+test "a link's number covers no name, even between two guests in one lane" {
+  set_time_limit(120s)
+  tab = open_tab("/")
+  for (width, height) in [(340, 640), (844, 390), (1366, 768)] {
+    tab.resize(width, height)
+
+    // These go up a lane and down one, and have level and diagonal links too.
+    for chain in ["dario nives orso marco", "dario orso nives chiara"] {
+      for guest in chain.words() { pick(tab, guest) }
+      numbers = tab.bounding_boxes(css(".trade-number circle"))
+      names = tab.bounding_boxes(css(".board .name"))
+      expect numbers.size == chain.words().list().size - 1 and names.size == 8
+      for name in names { expect numbers.all(number => not number.overlaps(name)) }
+
+      tab.click("Cancel")
+    }
+  }
+}
