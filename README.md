@@ -39,7 +39,7 @@ This rival has one plain habit, so that a beginner can foresee its move. It does
 - **It takes the pole that ends in the highest row,** whichever house the guest belongs to. The ball is row 7, and what the guards do afterwards doesn't count.
 - **Among poles to the same row,** it prefers a guest of its own house, then the name that's first in the alphabet, then the square furthest to the left.
 - **With no pole to make, it makes a single trade.** It starts from the first guest in the alphabet who can start one, and trades with the first who can trade with her. Failing that, it waits.
-- **It passes over a pole that would land your second guest,** and takes the next move by the same habit, even if that's a trade. Only when every move would hand you the match does it make one, again by its habit. The Gondolier's ticket doesn't mention this, but the brief promises it of every opponent.
+- **It passes over a pole that would land your second guest,** and takes the next move by the same habit, even if that's a trade. Only when every move would hand you the match does it make one, again by its habit. This is its one exception, and the brief promises it of every opponent.
 
 ### Slips and advice
 
@@ -68,7 +68,8 @@ These hold for every position and every move. The rules of a turn are written ou
 - **After every move, the guards let through just those whom they should:** each gondola at a clear arch that's in the guard's own mask, or in any mask if nothing else could move. (bridge.stet, position.stet)
 - **Scoring follows the face.** A house has won just when two of its own guests are at the ball. Only a pole lands anyone, both houses can't have won, and no move is accepted after a win. (position.stet)
 - **Every match ends with a winner,** however it's played. (ending.stet)
-- **The opponent never lands your second guest while it has a legal move that doesn't,** at any level. So if you've won after its move, you'd have won after any other. Its move is always legal, and it has one until the match is won. That's because each move that the search proposes is checked, and replaced if it's unsafe. The search chooses from just the legal moves and never panics, but how well it chooses isn't proved. (opponent.stet, search.stet, moves.stet)
+- **The opponent never lands your second guest while it has a legal move that doesn't,** at any level. So if you've won after its move, you'd have won after any other. Its move is always legal, and it has one until the match is won. For the three levels that plan, that's because each move that the search proposes is checked, and replaced if it's unsafe. The search chooses from just the legal moves and never panics, but how well it chooses isn't proved. (opponent.stet, search.stet, moves.stet)
+- **The Gondolier always makes the move that its habit gives,** so in the same position it's always the same. The habit is written out apart from the code, with its tie-breaks and its one exception. (gondolier.stet, opponent.stet)
 - **Nothing else is saved as the computer's move.** A saved match can only be begun afresh, taken back, cut short by playing on, or given one more legal move, and on the computer's turn that move keeps the rule above. A valid move, an Undo or a fresh start is saved just when the match or puzzle in play is still the one that its tab saw. (progress.stet)
 - **A puzzle never takes the place of your match,** which is as you left it when you come back. A puzzle is marked as solved just when it's won within its turns, and then it stays so. (progress.stet)
 - **A saved match is replayed by the rules,** move by move, up to the first that's illegal. Undo goes back to just before the latest move that a person made, whenever there's one. (record.stet)
@@ -96,7 +97,8 @@ These hold for every position and every move. The rules of a turn are written ou
 - The words in which a hint says what it does for the player.
 - That the page shows each verdict and piece of advice for the position that it was found for, that it plays on from the turn that it's showing, and which changes end a look back. Judging without a worker has only been tried by hand, though pausing the solver is tested.
 - That each puzzle has just one first move that wins in time, by trying every line of play.
-- How well the opponent plays, including that no level lets you win with your next move if it could stop that.
+- How well the opponent plays, including that the Novice, the Courtier and the Doge never let you win with your next move if they could stop that. The Gondolier may.
+- That those three play as they did before the Gondolier came, in one recorded line each, and that a match saved against one of them still opens against it.
 - All of the page itself: what it draws and says, that it asks the opponent at the right level and plays its answer, undo, saving, and two tabs at once, including one that's behind. One whole match is played by clicks, with the masks, command and score read back after every turn. Which kind of sound goes with each move is tested, as is turning them off, but nobody has listened to them.
 
 ## The code
@@ -106,7 +108,7 @@ It's all in site/src.
 | | Files |
 |-|-|
 | The rules | cast, canal, wardrobe, fleet, bridge, position, moves, setup, ending |
-| Thinking and explaining | search, opponent, planner, story, puzzles |
+| Thinking and explaining | search, gondolier, opponent, planner, story, puzzles |
 | Judging | sure_win, solver, slips, hints |
 | What's saved | record, progress |
 | The page's state | game, hand, lookback, verdict, judging, chimes, speaker |
