@@ -41,15 +41,8 @@ proof fn ranks_follow_habit(position: Position, one: Move, other: Move) {
     prefers(position, one, other)
   }
 
-  if not are_rivals { return }
-  match (one, other) {
-    (:pole(guest, _), :pole(other_guest, _)) => guests_are_alphabetical(guest, other_guest)
-    (:trade(chain), :trade(other_chain)) => {
-      prove chain.size >= 2 and other_chain.size >= 2
-      guests_are_alphabetical(chain[0], other_chain[0])
-      guests_are_alphabetical(chain[1], other_chain[1])
-    }
-    else => {}
+  if (one, other) is (:pole(guest, _), :pole(other_guest, _)) {
+    guests_are_alphabetical(guest, other_guest)
   }
 }
 
