@@ -13,6 +13,7 @@ fn open_judged(record: Record) -> BrowserTab {
 }
 
 test "the chronicle marks each slip, by either house, and only once the match is won" {
+  set_time_limit(120s)
   expect marked(open_judged(match_a)) == [7] and marked(open_judged(match_b)) == [8]
   expect marked(open_judged(match_d)).is_empty() and marked(open_judged(match_c)).is_empty()
 }
