@@ -60,7 +60,7 @@ This rival has one plain habit, so that a beginner can foresee its move. It does
 
 ## What's proved
 
-These hold for every position and every move. The rules of a turn are written out a second time as `spec fn`s, apart from the code, and the code is proved to agree with them.
+These hold for every position and every move. The rules are written out a second time, apart from the code, and the code is proved to agree with them. "Just when" means always then, and never otherwise.
 
 - **Every guest wears exactly one mask, and no mask is ever created or lost.** A chain leaves its first mask on its last guest, gives each of the others the mask of the guest who comes next, and changes nobody outside it. Only a trade moves a mask. (wardrobe.stet, position.stet)
 - **Command follows the mask.** While the match goes on, a pole is accepted just when the guest wears a mask of the house to move, that mask's figure has the stroke, and the way is clear and isn't under the bridge. The gondola then arrives, and nobody else moves but by the guards. Gondolas never share a square on the water. (fleet.stet, position.stet)
@@ -68,24 +68,26 @@ These hold for every position and every move. The rules of a turn are written ou
 - **After every move, the guards let through just those whom they should:** each gondola at a clear arch that's in the guard's own mask, or in any mask if nothing else could move. (bridge.stet, position.stet)
 - **Scoring follows the face.** A house has won just when two of its own guests are at the ball. Only a pole lands anyone, both houses can't have won, and no move is accepted after a win. (position.stet)
 - **Every match ends with a winner,** however it's played. (ending.stet)
-- **The opponent never lands your second guest while it has a legal move that doesn't,** at any level. So if you've won after its move, you'd have won after any other. Its move is always legal, and it has one until the match is won. For the three levels that plan, that's because each move that the search proposes is checked, and replaced if it's unsafe. The search chooses from just the legal moves and never panics, but how well it chooses isn't proved. (opponent.stet, search.stet, moves.stet)
-- **The Gondolier always makes the move that its habit gives,** so in the same position it's always the same. The habit is written out apart from the code, with its tie-breaks and its one exception. (gondolier.stet, opponent.stet)
-- **Nothing else is saved as the computer's move.** A saved match can only be begun afresh, taken back, cut short by playing on, or given one more legal move, and on the computer's turn that move keeps the rule above. A valid move, an Undo or a fresh start is saved just when the match or puzzle in play is still the one that its tab saw. (progress.stet)
+- **The opponent never lands your second guest while it has a legal move that doesn't,** at any level. So if you've won after its move, you'd have won after any other. Its move is always legal, it has one until the match is won, and choosing it never crashes. The Novice, the Courtier and the Doge search for a move, which is checked on every call and replaced if it would break this rule. (opponent.stet, search.stet, moves.stet)
+- **The Gondolier always makes the move that its habit gives,** so in the same position it's always the same. That includes its tie-breaks and its one exception. (gondolier.stet, opponent.stet)
+- **A saved match can only be begun afresh, taken back, cut short by playing on, or given one more legal move.** A move that's saved for the computer never lands your second guest while another wouldn't. That it's the move of the rival you chose, such as the Gondolier's habit, is only tested. (progress.stet)
+- **A tab that's behind can't overwrite the match.** A legal move, an Undo, playing on or a fresh start takes effect just when the match or puzzle in play is still the one that its tab saw. (progress.stet)
 - **A puzzle never takes the place of your match,** which is as you left it when you come back. A puzzle is marked as solved just when it's won within its turns, and then it stays so. (progress.stet)
 - **A saved match is replayed by the rules,** move by move, up to the first that's illegal. Undo goes back to just before the latest move that a person made, whenever there's one. (record.stet)
-- **The solver finds a sure win just when there is one,** and never panics. Sure wins and slips are defined apart from it, over every line of play. (sure_win.stet, solver.stet)
-- **A review calls a move a slip just when it is one,** and the move that it offers instead is legal and leaves the rival neither the winner nor with a sure win. The slip that it gives as a house's last is its last, and it gives none only if there was none. (slips.stet)
+- **A sure win is found just when there is one,** and looking for it never crashes. Slips, hints and suggested trades are all judged this way. (sure_win.stet, solver.stet)
+- **A move is judged a slip just when it is one.** The move that's offered instead is legal, and leaves the rival neither the winner nor with a sure win. A house's last slip is found whenever it made any. (slips.stet)
 - **A match's hint is legal and is no slip.** It announces a sure win just when the player has one, and then starts a quickest. It calls the match lost just when every move leaves the rival the winner or with a sure win, and then no move holds out longer. (hints.stet)
 - **A suggested trade is legal, is no slip, and gives up no sure win.** (planner.stet)
-- **Playing on keeps exactly the turns that it's told to,** with the same deal, rival and houses, and ends in the position that the next turn was played from. It's saved just when the match is still the one that its tab saw, and never for a puzzle. The compiler also checks that showing an earlier turn doesn't touch the browser's storage. (progress.stet, record.stet, lookback.stet)
-- **A chain that's planned to a guest** is legal, goes on from the guests that you've picked, and ends at that guest. Its legality and its end are checked on every call. (planner.stet)
-- **No note is played until the browser says that it allows sound,** so none is held back to come out later. The code that asks the browser has only been tried by hand. (chimes.stet)
+- **Playing on keeps exactly the turns that it's told to,** with the same deal, rival and houses, and ends in the position that the next turn was played from. It never changes a puzzle, and picking an earlier turn to look at saves nothing. (progress.stet, record.stet, lookback.stet)
+- **A chain that's planned to a guest is legal, and ends at that guest.** Both are checked on every call. It keeps the start that it's given, but it's only tested that the page gives it the guests you've picked, or the first of them when the chain has to start again. (planner.stet)
+- **No sound is played until the browser says that it allows sound,** so none is held back to come out later. The code that asks the browser has only been tried by hand. (chimes.stet)
 
 ### Where the proofs stop
 
-- Apart from those that rule out a panic, they're about calls that return. Nothing proves how long the search or the solver takes, or that the stack has room for their eight turns.
+- Except where a rule says that it never crashes, they say that an answer is right, and not that one comes. Nothing proves how long the computer's move or the judging takes, or that the browser has room for looking eight turns ahead.
 - They take the tables of guests and masks in cast.stet as given.
-- They stop short of the page's state and its views. The compiler does keep those from writing a `Progress`'s fields, making a `Choice` or a `Review`, or calling the search, and keeps the views from the browser's storage. game.stet or chimes.stet could still replace the whole save. A save that was edited by hand may hold any legal moves, for either side.
+- They stop short of the page itself: what a click asks for, and what's then shown. The compiler does keep the page from making up a computer's move or a list of slips, or editing a save around the rules above. Two files, game.stet and chimes.stet, could still replace the whole save.
+- They don't cover the browser's storage. If it's full, the page says so and plays on unsaved. If the save can't be read, the page starts afresh without saying so. One that was edited by hand may hold any legal moves, for either side.
 - A browser has no lock on its storage, so if two tabs save within a few milliseconds, one change may still be lost.
 
 ## What's only tested
@@ -94,8 +96,8 @@ These hold for every position and every move. The rules of a turn are written ou
 - That play stops when a puzzle is out of turns.
 - That the planner finds a chain whenever there's one, and that it's the shortest.
 - That each aim gets the shortest chain that's left, and is left out only if there's none, and that each suggested trade does what it says and names whom it lends away.
-- The words in which a hint says what it does for the player.
-- That the page shows each verdict and piece of advice for the position that it was found for, that it plays on from the turn that it's showing, and which changes end a look back. Judging without a worker has only been tried by hand, though pausing the solver is tested.
+- A hint's words, including what it says that the move does for the player.
+- That the page shows each verdict and piece of advice for the position that it was found for, that it plays on from the turn that it's showing, and which changes end a look back. Judging without a worker has only been tried by hand, though pausing and resuming it is tested.
 - That each puzzle has just one first move that wins in time, by trying every line of play.
 - How well the opponent plays, including that the Novice, the Courtier and the Doge never let you win with your next move if they could stop that. The Gondolier may.
 - That those three play as they did before the Gondolier came, in one recorded line each, and that a match saved against one of them still opens against it.
