@@ -1,6 +1,6 @@
 // Steps and questions that the page tests share.
 import json
-import test_tabs { BrowserTab, css, open_blank_tab, wait }
+import test_tabs { BoundingBox, BrowserTab, css, open_blank_tab, wait }
 import ./position { Move }
 import ./progress { Progress }
 import ./record { Record }
@@ -74,4 +74,15 @@ pub fn marked(tab: BrowserTab) -> List<Int> {
 pub fn drawn_at(tab: BrowserTab, piece: Str) -> Text {
   style = tab.attribute(css("[data-guest={piece}], [data-mask={piece}]"), "style") else ""
   style.replace("translate:", "").replace(";", "").trim()
+}
+
+pub fn window_box(width: Int, height: Int) -> BoundingBox {
+  BoundingBox { x: 0.0, y: 0.0, width: F64(width), height: F64(height) }
+}
+
+pub fn is_inside(part: BoundingBox, frame: BoundingBox) -> Bool {
+  frame.x <= part.x
+    and frame.y <= part.y
+    and part.x + part.width <= frame.x + frame.width
+    and part.y + part.height <= frame.y + frame.height
 }
