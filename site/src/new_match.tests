@@ -1,6 +1,8 @@
 // A warning that turns will be lost is in sight, along with the buttons that answer it.
+import random
 import test_tabs { BrowserTab, css, open_tab, wait }
-import ./visitor { chronicle, is_inside, pole, window_box }
+import ./cases { match_c }
+import ./visitor { chronicle, is_inside, open_match, pole, window_box }
 
 with test_tabs
 
@@ -42,4 +44,52 @@ test "New match keeps its warning and its buttons in sight, in a low window" {
 
   if is_behind_puzzle { tab.click("Back to the match") }
   expect chronicle(tab).size == 2
+}
+
+// The corners of the range, and some windows that are drawn from it.
+fn windows() -> List<(Int, Int)> {
+  var rng = random.new(1)
+  drawn = List.filled_by(8, _ => (320 + rng.below(1100), 320 + rng.below(480)))
+  drawn + [(320, 320), (1920, 320), (320, 1080)]
+}
+
+test "each dialog that drops turns shows its warning and buttons, however it's sized or scrolled" {
+  set_time_limit(240s)
+  ways: List<(List<Text>, Text)> = [
+    (["New match", "The Novice"], "replace your unfinished match"),
+    (["Puzzles", "The loan", "New match", "The Novice"], "waiting behind this puzzle"),
+    (["Back", "Play on from here"], "dropped for good"),
+  ]
+
+  (clicks, warning) = ways[each(0..3)]
+  tab = open_match(match_c)
+  for target in clicks { tab.click(target) }
+  for (width, height) in windows() {
+    tab.resize(width, height)
+    for scrolled in [-2000.0, 2000.0] {
+      tab.scroll_by(css("dialog"), 0.0, scrolled)
+      for target in [
+        css("dialog p", showing: warning),
+        css("dialog button", text: "Cancel"),
+        css("dialog button:last-of-type"),
+      ] {
+        expect is_in_sight(tab, target, width, height)
+      }
+    }
+  }
+}
+
+test "every rival and house can be chosen in any window, with the warning still in sight" {
+  set_time_limit(240s)
+  tab = open_match(match_c)
+  tab.press("n")
+  for (width, height) in windows() {
+    tab.resize(width, height)
+    for choice in Level.all.map(level => "The {level.title}") + ["Moon", "Sun", "A friend"] {
+      tab.click(choice)
+      expect tab.is_checked(choice) and is_in_sight(tab, choice, width, height)
+      expect not tab.bounding_box(choice).overlaps(tab.bounding_box(css("dialog .warning")))
+      expect_warned(tab, width, height)
+    }
+  }
 }
