@@ -30,7 +30,7 @@ The brief left most of these open, so they're this page's own.
 - **Landing** scores for the guest's own house, whoever poled her, and her mask stays with her at the ball.
 - **The deal** shuffles the four figures at each new match, and gives both houses the same, mirrored. Sun moves first.
 - **The computer never hands you the match** while it has another move. That means landing your second guest. It may land your first.
-- **There's no Redo.** New match asks no second question, but its dialog says when dealing will replace an unfinished match, even one behind a puzzle. A match in which nobody has moved doesn't count.
+- **There's no Redo.** New match asks no second question, but its dialog says when dealing will replace an unfinished match, even one behind a puzzle. That warning and both buttons are always in sight, in any window from 320 high, and only the choices scroll. A match in which nobody has moved doesn't count.
 
 ### The Gondolier
 

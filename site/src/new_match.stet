@@ -27,42 +27,45 @@ pub view NewMatch(on.close) {
     on.close()
   }
 
-  <dialog.Dialog aria-label="New match" on.close={on.close()}>
+  <dialog.Dialog class="new-match" aria-label="New match" on.close={on.close()}>
     <form on.submit={begin()}>
-      <h2>"New match"</h2>
-      <fieldset>
-        <legend>"Your rival"</legend>
-        for choice in Level.all {
-          <Choice
-            group="rival"
-            title="The {choice.title}"
-            detail={description(choice)}
-            is_chosen={@level == choice}
-            on.choose={@level = choice}
-          />
-        }
-        <Choice
-          group="rival"
-          title="A friend"
-          detail="Take turns at this screen."
-          is_chosen={@level is none}
-          on.choose={@level = none}
-        />
-      </fieldset>
-      if @level is not none {
+      <div class="choices">
+        <h2>"New match"</h2>
         <fieldset>
-          <legend>"Your house"</legend>
-          for house in House.all {
+          <legend>"Your rival"</legend>
+          for choice in Level.all {
             <Choice
-              group="side"
-              title={house.title}
-              detail={if house == :sun { "Moves first." } else { "Moves second." }}
-              is_chosen={@side == house}
-              on.choose={@side = house}
+              group="rival"
+              title="The {choice.title}"
+              detail={description(choice)}
+              is_chosen={@level == choice}
+              has_first_focus={choice == Level.all[0]}
+              on.choose={@level = choice}
             />
           }
+          <Choice
+            group="rival"
+            title="A friend"
+            detail="Take turns at this screen."
+            is_chosen={@level is none}
+            on.choose={@level = none}
+          />
         </fieldset>
-      }
+        if @level is not none {
+          <fieldset>
+            <legend>"Your house"</legend>
+            for house in House.all {
+              <Choice
+                group="side"
+                title={house.title}
+                detail={if house == :sun { "Moves first." } else { "Moves second." }}
+                is_chosen={@side == house}
+                on.choose={@side = house}
+              />
+            }
+          </fieldset>
+        }
+      </div>
       if game.has_unfinished_match {
         <p class="alert warning">
           if game.record.puzzle() is none {
@@ -80,13 +83,22 @@ pub view NewMatch(on.close) {
   </dialog.Dialog>
 }
 
-view Choice(group: Literal, title: Str, detail: Str, is_chosen: Bool, on.choose) {
+// Unless a choice has the first focus, the box that scrolls them takes it, and Enter does nothing.
+view Choice(
+  group: Literal,
+  title: Str,
+  detail: Str,
+  is_chosen: Bool,
+  has_first_focus: Bool = false,
+  on.choose,
+) {
   <label>
     <input
       type="radio"
       name={group}
       aria-label={title}
       checked={is_chosen}
+      autofocus={has_first_focus}
       on.change={on.choose()}
     />
     <span><strong>{title}</strong><br/><span class="muted">{detail}</span></span>

@@ -46,6 +46,15 @@ test "New match keeps its warning and its buttons in sight, in a low window" {
   expect chronicle(tab).size == 2
 }
 
+test "in a low window too, N and Enter deal with no second question" {
+  tab = open_match(match_c)
+  tab.resize(1280, 551)
+  tab.press("n")
+  expect_warned(tab, 1280, 551)
+  tab.press("enter")
+  expect tab.count(css("dialog")) == 0 and chronicle(tab).is_empty()
+}
+
 // The corners of the range, and some windows that are drawn from it.
 fn windows() -> List<(Int, Int)> {
   var rng = random.new(1)
