@@ -10,6 +10,9 @@ limits site
   // No view can open the save for itself, and go around Progress.
   only site/src/game, site/src/chimes may use Storage
 
+  // A worker's script may never arrive, so all work goes through the one file that limits the wait.
+  only site/src/background may use Workers
+
   // Every note goes through chimes.play, which first asks whether sound is allowed.
   only site/src/chimes may use site/src/speaker.Speaker.sound
   only site/src/speaker may use Media

@@ -5,6 +5,8 @@ import { test } from "node:test";
 import { setTimeout as sleep } from "node:timers/promises";
 import { open } from "./support/browser.mjs";
 
+const comes = () => true;
+const fails = () => false;
 const stalls = () => new Promise(() => {});
 
 // Reads a pole such as "orso b3", or a chain such as "nives dario".
@@ -66,4 +68,44 @@ test("trades are suggested and a hint comes while the download stalls", async (t
   await tab.click(hintButton);
   await tab.waitFor(".hint", 4);
   assert.match((await tab.texts(".hint p"))[0], /trades Nives → (Chiara → )?Dario → Orso\.$/);
+});
+
+test("each rival makes the same one move, whether the download comes, fails or stalls", async (t) => {
+  async function turnsAgainst(level, download) {
+    const tab = await open(t, match(jesterFoxLionHeron, level, ["dario orso"]), download);
+    await tab.waitFor(".commanded", 20);
+    return tab.texts(".chronicle li");
+  }
+
+  const levels = ["gondolier", "novice", "courtier", "doge"];
+  const played = (download) => Promise.all(levels.map((level) => turnsAgainst(level, download)));
+  const usual = await played(comes);
+  assert(usual.every((turns) => turns.length === 2));
+  assert.deepEqual(await played(fails), usual);
+  assert.deepEqual(await played(stalls), usual);
+});
+
+test("the five seconds don't start again when the work that began them is dropped", async (t) => {
+  const tab = await open(t, match(lionHeronJesterFox, "gondolier", []), stalls);
+  await sleep(4000);
+  await pole(tab, "alba", "a2");
+  await tab.waitFor(turn(2), 4);
+});
+
+test("a download that hangs and then fails isn't waited for again", async (t) => {
+  const tab = await open(t, match(lionHeronJesterFox, "gondolier", []), () => sleep(4000, false));
+  await tab.waitFor(".ideas", 10);
+  await pole(tab, "alba", "a2");
+  await tab.waitFor(turn(2), 3);
+});
+
+// Dropping a hint halfway ends its worker, so the Doge's reply needs another.
+test("the computer moves even if it's a later worker's download that stalls", async (t) => {
+  const downloads = [comes];
+  const tab = await open(t, match(0, "doge", []), () => (downloads.shift() ?? stalls)());
+  await tab.waitFor(".ideas", 10);
+  await tab.click(hintButton);
+  await sleep(50);
+  await pole(tab, "alba", "a2");
+  await tab.waitFor(turn(2), 20);
 });
