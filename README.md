@@ -6,6 +6,7 @@ Play against four levels of computer or a friend at the same screen, or work thr
 
     stet run --watch    # serves it at http://127.0.0.1:8080
     stet test           # checks the code and runs its tests, some of them in Chromium
+    stet test --scripts # also tries the built page on a bad connection
     stet prove          # proves its claims
     stet release        # writes the site to site/dist
 
@@ -50,6 +51,12 @@ This rival has one plain habit, so that a beginner can foresee its move. It does
 - **A hint** starts a quickest sure win if there is one. If every move leaves the rival the winner or with a sure win, it holds out longest. Otherwise it's no slip. It says which of these it is, and in the last case what the move does for the player.
 - **Nothing is shown until it's certain,** and the page goes on working meanwhile. The most crowded match that was tried took under a second to judge, or three seconds when the worker couldn't be loaded.
 - **Puzzles aren't judged.** They have no marks and no "Play on from here", and their hint is the Doge's move.
+
+### On a bad connection
+
+- **The page thinks in a worker,** whose script is a second download. It waits five seconds at most for that, and then does the thinking itself, as it does when the download fails.
+- **Later turns and hints don't wait again.** After a stall, the page does without the worker until it's reloaded. After a failure, it goes back to the worker once a download succeeds.
+- **Each rival makes the same move either way,** and makes it once. Without the worker, the page may freeze for a moment while the Doge thinks, and a match's hint may be another move that keeps the rules above.
 
 ### Looking back
 
@@ -97,7 +104,8 @@ These hold for every position and every move. The rules are written out a second
 - That the planner finds a chain whenever there's one, and that it's the shortest.
 - That each aim gets the shortest chain that's left, and is left out only if there's none, and that each suggested trade does what it says and names whom it lends away.
 - A hint's words, including what it says that the move does for the player.
-- That the page shows each verdict and piece of advice for the position that it was found for, that it plays on from the turn that it's showing, and which changes end a look back. Judging without a worker has only been tried by hand, though pausing and resuming it is tested.
+- That the page shows each verdict and piece of advice for the position that it was found for, that it plays on from the turn that it's showing, and which changes end a look back.
+- That the page goes on when the worker's download is slow, fails or stalls: each rival's one move, hints, suggested trades and slips. A script tries that on the built page.
 - That each puzzle has just one first move that wins in time, by trying every line of play.
 - How well the opponent plays, including that the Novice, the Courtier and the Doge never let you win with your next move if they could stop that. The Gondolier may.
 - That those three play as they did before the Gondolier came, in one recorded line each, and that a match saved against one of them still opens against it.
@@ -105,7 +113,7 @@ These hold for every position and every move. The rules are written out a second
 
 ## The code
 
-It's all in site/src.
+It's all in site/src, but for the script in test/.
 
 | | Files |
 |-|-|
@@ -113,7 +121,7 @@ It's all in site/src.
 | Thinking and explaining | search, gondolier, opponent, planner, story, puzzles |
 | Judging | sure_win, solver, slips, hints |
 | What's saved | record, progress |
-| The page's state | game, hand, lookback, verdict, judging, chimes, speaker |
+| The page's state | game, hand, lookback, verdict, judging, background, chimes, speaker |
 | The picture | layout, scene, scenery, figures, marks, board, targets |
 | Around it | app, status, advice, lookback_views, finale, legend, controls, new_match, puzzle_views, rules_sheet |
 

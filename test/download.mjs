@@ -109,3 +109,13 @@ test("the computer moves even if it's a later worker's download that stalls", as
   await pole(tab, "alba", "a2");
   await tab.waitFor(turn(2), 20);
 });
+
+test("one slow download serves all the work that's waiting for it", async (t) => {
+  let downloads = 0;
+  const tab = await open(t, match(0, "novice", []), () => sleep(3000, ++downloads));
+  await tab.click(hintButton);
+  await tab.waitFor(".hint", 10);
+  await tab.waitFor(".ideas", 2);
+  assert.deepEqual(await tab.texts(".hint p"), ["Hint: Sun trades Chiara → Nives → Marco."]);
+  assert.equal(downloads, 1);
+});

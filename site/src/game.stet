@@ -1,6 +1,6 @@
 // The match that's being played, and the computer's part in it.
 import storage
-import worker
+import ./background
 import ./chimes
 import ./opponent { Choice, Level }
 import ./position { Move }
@@ -110,10 +110,10 @@ task reply {
   @saved.change(it => it.add_reply(seen, choice))
 }
 
-// The search runs in a worker, so that the page doesn't freeze. If that can't be loaded, as when
-// the network has gone, a short freeze is better than a match that never goes on.
+// The search runs in a worker, so that the page doesn't freeze. If that can't be loaded in time, as
+// when the network has gone, a short freeze is better than a match that never goes on.
 pub fn think(level: Level, stand_in: Level? = none) -> Choice? {
   (asked, seed) = (copy @position, Int(@record.seed) + @turns.size)
-  answer = await worker.run(() => opponent.choose(asked, level, seed))
+  answer = await background.run(() => opponent.choose(asked, level, seed))
   answer else opponent.choose(asked, stand_in else level, seed)
 }

@@ -1,14 +1,14 @@
 // Runs the solver without freezing the page.
-import worker
+import ./background
 import ./solver { Paused, Solver }
 
 // This many take about as long as a frame.
 const questions_per_slice = 100
 
-// The work is done in a worker. If that can't be loaded, as when the network has gone, it's done
-// here instead, a slice at a time.
+// The work is done in a worker. If that can't be loaded in time, as when the network has gone, it's
+// done here instead, a slice at a time.
 pub fn judge<R: Owned + Copy>(work: pure fn(edit Solver) -> R fails Paused uses nothing) -> R {
-  answer = await worker.run(() => {
+  answer = await background.run(() => {
     var solver = Solver()
     work(edit solver) catch Paused {} { panic("a new solver has no limit") }
   })
