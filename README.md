@@ -105,7 +105,7 @@ These hold for every position and every move. The rules are written out a second
 - That each aim gets the shortest chain that's left, and is left out only if there's none, and that each suggested trade does what it says and names whom it lends away.
 - A hint's words, including what it says that the move does for the player.
 - That the page shows each verdict and piece of advice for the position that it was found for, that it plays on from the turn that it's showing, and which changes end a look back.
-- That the page goes on when the worker's download is slow, fails or stalls: each rival's one move, hints, suggested trades and slips. A script tries that on the built page.
+- That the page goes on when the worker's download is slow, fails or stalls: each rival's one move, hints, suggested trades and slips. Scripts try that on the built page.
 - That each puzzle has just one first move that wins in time, by trying every line of play.
 - How well the opponent plays, including that the Novice, the Courtier and the Doge never let you win with your next move if they could stop that. The Gondolier may.
 - That those three play as they did before the Gondolier came, in one recorded line each, and that a match saved against one of them still opens against it.
@@ -113,7 +113,7 @@ These hold for every position and every move. The rules are written out a second
 
 ## The code
 
-It's all in site/src, but for the script in test/.
+It's all in site/src, but for the scripts in test/.
 
 | | Files |
 |-|-|
