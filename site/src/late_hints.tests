@@ -1,7 +1,10 @@
 // A hint that's on its way never overrides what the person does meanwhile. In these tests no time
 // passes between steps, so a hint is on its way until the next wait.
+import random
 import test_tabs { BrowserTab, css, open_tab, wait }
-import ./visitor { chronicle, pick }
+import ./cast { Guest }
+import ./record { Record }
+import ./visitor { chronicle, open_match, pick }
 
 with test_tabs
 
@@ -33,4 +36,55 @@ test "Escape calls a hint off, and one that's asked for after a plan still repla
   wait(1s)
   expect tab.is_visible("Hint: Sun trades Chiara → Nives → Marco.")
   expect planned(tab) == ["Chiara", "Nives", "Marco"]
+}
+
+// A target to click for each way to pick a guest, or to make or change a plan. None is Escape.
+fn choices(tab: BrowserTab, guest: Guest) -> List<Text?> {
+  targets = [
+    css("#guest-{guest.name}"),
+    css(".guest.commanded[aria-label^={guest.title}]"),
+    css(".trade-badge[aria-label*={guest.title}]"),
+    css(".ideas button:first-of-type"),
+    css(".plan button", text: "Cancel"),
+  ]
+
+  var found: List<Text?> = [none]
+  for target in targets {
+    if tab.count(target) == 1 { found.push(target) }
+  }
+
+  found
+}
+
+test "after any choice, the page is as if the hint on its way had never been asked for" {
+  set_time_limit(240s)
+  asker = open_match(each(Record {}, Record { start: :puzzle(:loan) }))
+  twin = open_tab("/")
+  wait(1s)
+  var rng = random.new(1)
+  for _ in 0..30 {
+    options = choices(twin, Guest.all[rng.below(8)])
+    choice = options[rng.below(options.size)]
+
+    // Each call of a worker takes 10 ms, and no hint takes fewer than two.
+    asker.press("h")
+    wait(1ms * rng.below(20))
+    for tab in [asker, twin] {
+      if choice is some(target) { tab.click(target) } else { tab.press("escape") }
+    }
+
+    wait(100ms)
+    expect asker.screen() == twin.screen()
+  }
+}
+
+test "Hint can be pressed again as soon as one is called off" {
+  tab = open_match(each(Record {}, Record { start: :puzzle(:loan) }))
+  tab.click("Hint")
+  pick(tab, "dario")
+  expect tab.attribute("Hint", "aria-busy") != "true"
+  tab.click("Hint")
+  expect tab.attribute("Hint", "aria-busy") == "true"
+  wait(1s)
+  expect tab.count(css(".hint")) == 1
 }
