@@ -49,6 +49,7 @@ This rival has one plain habit, so that a beginner can foresee its move. It does
 - **Once a match is won,** and not before, the chronicle marks every slip by either house. The position before a slip names and draws it, with a move that wasn't one. "See where it turned" goes to the position before the loser's last slip, and if there was none, the finale says so.
 - **"Trades to consider"** lists no slip, and no trade after which a player who had a sure win has none. Each aim gets the shortest chain that's left, or is left out, and each entry names the player's own guests whom it lends away. A chain that serves several aims is listed once, and there are at most three entries.
 - **A hint** starts a quickest sure win if there is one. If every move leaves the rival the winner or with a sure win, it holds out longest. Otherwise it's no slip. It says which of these it is, and in the last case what the move does for the player.
+- **A hint replaces a plan that was made before it was asked for,** and never a later one. Picking a guest or a suggested trade, changing or canceling the plan, or pressing Escape calls off a hint that's on its way, in a match or a puzzle. Hint can then be pressed again at once.
 - **Nothing is shown until it's certain,** and the page goes on working meanwhile. The most crowded match that was tried took under a second to judge, or three seconds when the worker couldn't be loaded.
 - **Puzzles aren't judged.** They have no marks and no "Play on from here", and their hint is the Doge's move.
 
@@ -103,7 +104,7 @@ These hold for every position and every move. The rules are written out a second
 - That play stops when a puzzle is out of turns.
 - That the planner finds a chain whenever there's one, and that it's the shortest.
 - That each aim gets the shortest chain that's left, and is left out only if there's none, and that each suggested trade does what it says and names whom it lends away.
-- A hint's words, including what it says that the move does for the player.
+- A hint's words, including what it says that the move does for the player, and that a hint that's been called off changes nothing.
 - That the page shows each verdict and piece of advice for the position that it was found for, that it plays on from the turn that it's showing, and which changes end a look back.
 - That the page goes on when the worker's download is slow, fails or stalls: each rival's one move, hints, suggested trades and slips. Scripts try that on the built page.
 - That each puzzle has just one first move that wins in time, by trying every line of play.

@@ -57,3 +57,13 @@ test("one slow download serves all the work that's waiting for it", async (t) =>
   assert.deepEqual(await tab.texts(".hint p"), ["Hint: Sun trades Chiara → Nives → Marco."]);
   assert.equal(downloads, 1);
 });
+
+test("with no worker, Escape calls off a puzzle's hint while the page is busy finding it", async (t) => {
+  const tab = await open(t, { attempt: { start: { puzzle: "lions_share" } } }, fails);
+  await tab.slowDown(4);
+  await Promise.all([tab.press("h"), sleep(200).then(() => tab.press("Escape"))]);
+  await sleep(1000);
+  assert.deepEqual(await tab.texts(".hint"), []);
+  await tab.press("h");
+  await tab.waitFor(".hint", 20);
+});

@@ -8,6 +8,8 @@ import ./lookback
 import ./planner
 import ./scene { Scene }
 
+const catching_up_time = 20ms
+
 // One guest is a selection, and more are a trade that hasn't been made yet.
 var picked = List<Guest>()
 pub var hint: Hint? = none
@@ -32,7 +34,6 @@ pub live scene = if @is_planning {
 task start_afresh {
   restart on game.record, game.is_settled, lookback.is_active
 
-  ask_for_hint.stop()
   @hint = none
   clear()
 }
@@ -43,6 +44,9 @@ pub action ask_for_hint() {
 
   if not @may_move { return }
   found = await find_hint() else return
+
+  // Without a worker the page was busy until now, and a press from that time has yet to be heard.
+  await sleep(catching_up_time)
   @hint = found
   @picked = match found.move {
     :pole(guest, _) => [guest]
@@ -60,8 +64,13 @@ fn find_hint() -> Hint? {
   await judge((edit solver) => hints.advise(edit solver, choice.position, copy choice.move))
 }
 
-pub fn clear() { @picked = [] }
-pub fn pick(chain: [Guest]) { @picked = chain }
+// Every choice comes through here, and calls off a hint that's on its way, which would replace it.
+pub fn pick(chain: [Guest]) {
+  ask_for_hint.stop()
+  @picked = chain
+}
+
+pub fn clear() { pick([]) }
 
 pub fn is_commanded(guest: Guest) -> Bool {
   @may_move and game.position.commander_of(guest) == game.position.turn
@@ -79,11 +88,11 @@ pub fn route_to(guest: Guest) -> List<Guest>? {
 // being planned, since a change of mind is the likelier reason for that click.
 pub fn touch(guest: Guest) {
   if @chain.find(guest) is some(at) {
-    @picked = @chain[..if at == @chain.size - 1 { at } else { at + 1 }]
+    pick(@chain[..if at == @chain.size - 1 { at } else { at + 1 }])
   } else if is_commanded(guest) and not @is_planning {
-    @picked = [guest]
+    pick([guest])
   } else {
-    @picked = route_to(guest) else [guest]
+    pick(route_to(guest) else [guest])
   }
 }
 

@@ -83,6 +83,8 @@ export async function open(test, saved, download) {
       await tab.waitFor(selector, 2);
       await run(`${all(selector)}[0].click()`);
     },
+    press: (key) => call("Input.dispatchKeyEvent", { type: "keyDown", key }),
+    slowDown: (rate) => call("Emulation.setCPUThrottlingRate", { rate }),
     async waitFor(selector, seconds) {
       const deadline = Date.now() + 1000 * seconds;
       while ((await tab.texts(selector)).length === 0) {
