@@ -1,6 +1,9 @@
 // The page on a phone that's held sideways.
+import random
 import test_tabs { BrowserTab, css, open_blank_tab, wait }
-import ./visitor { chronicle, is_inside, status, window_box }
+import ./cases { gondolier_wins, match_a, only }
+import ./record { Record }
+import ./visitor { chronicle, is_inside, open_match, status, window_box }
 
 with test_tabs
 
@@ -31,4 +34,38 @@ test "a first visit shows the whole board and whose move it is, and a trade is m
 
   wait(1s)
   expect chronicle(tab).last() is some(first) and first.starts_with("Sun trades Dario → Orso.")
+}
+
+test "every screen fits on any sideways phone, and the rest can be scrolled to" {
+  set_time_limit(240s)
+  screens: List<(Record, List<Text>)> = [
+    (Record {}, []),
+    (Record {}, ["Hint"]),
+    (match_a, []),
+    (match_a, ["Back"]),
+    (Record { start: :puzzle(:lions_share) }, []),
+
+    // This has the longest name and the longest headline.
+    (only(gondolier_wins, 1), []),
+  ]
+
+  (record, clicks) = screens[each(0..6)]
+  tab = open_match(record)
+  for target in clicks { tab.click(target) }
+  wait(200ms)
+
+  var rng = random.new(1)
+  drawn = List.filled_by(4, _ => (568 + rng.below(400), 320 + rng.below(160)))
+  for (width, height) in drawn + [(568, 320), (568, 480), (759, 320), (760, 320)] {
+    tab.resize(width, height)
+    tab.scroll_by(css(".board"), 0.0, -2000.0)
+    expect_first_screen(tab, width, height)
+    expect not tab.overflows_horizontally(css("header, nav, .player, .turn"))
+
+    tab.scroll_by(css(".board"), 0.0, 2000.0)
+    for part in [".board", ".chronicle"] {
+      box = tab.bounding_box(css(part))
+      expect box.y + box.height <= F64(height)
+    }
+  }
 }
