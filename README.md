@@ -20,6 +20,8 @@ Pick a turn in the chronicle to look back at it. Once a match is won, its slips 
 
 Everything works from the keyboard too. U undoes, H gives a hint, the left and right arrows look back and forward, and ? shows the rules.
 
+On a phone that's held sideways, down to 568 by 320, the first screen shows the whole board and whose move it is. The rest is beside the board, and scrolls.
+
 ## The rules
 
 The brief left most of these open, so they're this page's own.

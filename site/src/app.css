@@ -22,8 +22,8 @@ header > p { display: none; color: var(--faded); font: italic 1rem/1.35 var(--fo
 .headline { display: flex; align-items: center; justify-content: space-between; gap: 0.5rem; min-height: 2.6rem }
 .headline h2 { color: var(--ivory); font-size: 1.25rem; line-height: 1 }
 
-/* With more room, the board fills the window's height and the rest goes beside it. */
-@media (min-width: 760px) and (orientation: landscape) {
+/* In a wide window, the board fills the window's height and the rest goes beside it. */
+@media (min-width: 760px) and (orientation: landscape), (min-width: 568px) and (max-height: 480px) {
   main {
     --board-width: calc((100dvh - 2rem) * 724 / 826);
     grid-template-columns: minmax(0, var(--board-width)) 21rem;
@@ -41,7 +41,7 @@ header > p { display: none; color: var(--faded); font: italic 1rem/1.35 var(--fo
 }
 
 /* On a phone that's held sideways, the header is squeezed so that the turn is in sight. */
-@media (min-width: 760px) and (max-height: 480px) {
+@media (min-width: 568px) and (max-height: 480px) {
   main {
     --board-width: calc((100dvh - 1rem) * 724 / 826);
     grid-template-columns: minmax(0, var(--board-width)) minmax(21rem, 28rem);
@@ -52,6 +52,12 @@ header > p { display: none; color: var(--faded); font: italic 1rem/1.35 var(--fo
   .stage { top: 0.5rem }
   header, .turn { gap: 0.4rem }
   h1 { font-size: 1.15rem }
+}
+
+/* On a smaller one, the column beside the board gives way before the board does. */
+@media (568px <= width < 760px) and (max-height: 480px) {
+  main { grid-template-columns: minmax(0, var(--board-width)) minmax(16.75rem, 1fr) }
+  .headline h2 { font-size: 1.05rem }
 }
 
 @media (min-width: 1180px) and (orientation: landscape) {
