@@ -8,6 +8,7 @@ pub const lane_width = 112
 pub const row_height = 90
 pub const quay_width = 26
 pub const bridge_height = 78
+pub const number_radius = 12
 
 pub const water_top = 186
 pub const bridge_top = water_top + (ball_row - gate_row - 1) * row_height
@@ -27,6 +28,20 @@ pub fn middle_of(square: Square) -> Point {
 pub fn balcony(house: House, place: Int) -> Point {
   offset = 250 - 112 * place
   Point { x: width / 2 + if house == :sun { -offset } else { offset }, y: 86 }
+}
+
+// Where the number of each link goes, in a chain that runs through these squares.
+pub fn number_spots(chain: [Square]) -> List<Point> {
+  var spots = List<Point>()
+  for at in 1..chain.size {
+    (start, end) = (middle_of(chain[at - 1]), middle_of(chain[at]))
+
+    // In one lane, the upper guest's name is in the way, so the number goes just below her hull.
+    drop = if start.x == end.x { 9 } else { 0 }
+    spots.push(Point { x: (start.x + end.x) / 2, y: (start.y + end.y) / 2 + drop })
+  }
+
+  spots
 }
 
 expect middle_of(Square { lane: 0, row: 5 }) == Point { x: 82, y: 231 }

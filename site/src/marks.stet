@@ -26,17 +26,14 @@ pub view Ribbon(scene: Scene, chain: [Guest], is_tied: Bool = false) {
   }
 }
 
-// Each trade of a chain is numbered, halfway between its two guests.
+// Each trade of a chain is numbered, on its link.
 pub view TradeNumbers(scene: Scene, chain: [Guest]) {
-  for at in 1..chain.size {
-    (start, end) = (scene.point_of(chain[at - 1]), scene.point_of(chain[at]))
+  squares = chain.map(guest => scene.fleet.square_of(guest))
 
-    // In one lane, the upper guest's name is in the way, so the number goes just below her hull.
-    drop = if start.x == end.x { 9 } else { 0 }
-    middle = Point { x: (start.x + end.x) / 2, y: (start.y + end.y) / 2 + drop }
-    <g class="trade-number" transform="translate({middle.x} {middle.y})">
-      <circle r="12"/>
-      <text y="5">"{at}"</text>
+  for at, spot in layout.number_spots(squares) key at {
+    <g class="trade-number" transform="translate({spot.x} {spot.y})">
+      <circle r={layout.number_radius}/>
+      <text y="5">"{at + 1}"</text>
     </g>
   }
 }

@@ -1,5 +1,8 @@
 // The numbers on the links of a planned chain.
+import random
 import test_tabs { BrowserTab, css, open_tab }
+import ./moves { chains }
+import ./setup { opening }
 import ./visitor { pick }
 
 with test_tabs
@@ -29,6 +32,23 @@ test "a chain that crosses itself shows all three of its numbers" {
   for chain in crossed_chains {
     for guest in chain.words() { pick(tab, guest) }
     expect tab.texts(css(".trade-number")) == ["1", "2", "3"]
+    expect_clear_numbers(tab)
+    tab.click("Cancel")
+  }
+}
+
+test "the numbers of drawn chains are clear, even on the smallest boards" {
+  set_time_limit(240s)
+  (width, height) = each((568, 320), (320, 568))
+  tab = open_tab("/")
+  tab.resize(width, height)
+  var rng = random.new(1), drawn = chains(opening(0))
+  rng.shuffle(edit drawn)
+  for chain in drawn[..10] {
+    pick(tab, chain[0].name)
+    tab.click("Pass the mask to {chain[1].title}, in 1 trade")
+    for guest in chain[2..] { pick(tab, guest.name) }
+    expect tab.count(css(".trade-number")) == chain.size - 1
     expect_clear_numbers(tab)
     tab.click("Cancel")
   }
