@@ -14,7 +14,7 @@ It's written in Stet, whose pages are experimental. It has only been tried in Ch
 
 ## Using it
 
-Pick anyone in one of your masks. Then pick a lit square to pole there, or a pink badge to plan a trade. The page finds the shortest chain of trades to that guest, and shows who would wear what before you confirm. Click more guests to lengthen the chain, or one that's in it to shorten it. A dark badge starts the chain again. "Trades to consider" lists chains that would win back a guest, get one past a guard, or take one of your rival's. Pick a rival's gondola to see where it could go.
+Pick anyone in one of your masks. Then pick a lit square to pole there, or a pink badge to plan a trade. The page finds the shortest chain of trades to that guest, and shows who would wear what before you confirm. Each link has its number on it, clear of the other numbers, the names and the badges. Click more guests to lengthen the chain, or one that's in it to shorten it. A dark badge starts the chain again. "Trades to consider" lists chains that would win back a guest, get one past a guard, or take one of your rival's. Pick a rival's gondola to see where it could go.
 
 Pick a turn in the chronicle to look back at it. Once a match is won, its slips are marked there.
 
@@ -112,6 +112,8 @@ These hold for every position and every move. The rules are written out a second
 - That each puzzle has just one first move that wins in time, by trying every line of play.
 - How well the opponent plays, including that the Novice, the Courtier and the Doge never let you win with your next move if they could stop that. The Gondolier may.
 - That those three play as they did before the Gondolier came, in one recorded line each, and that a match saved against one of them still opens against it.
+- That each link's number is on its own link and clear of the rest, by trying every chain that the canal has room for. The sizes of names and badges are measured for a sample of chains.
+- That a warning and its buttons are in sight, and that the board fits a sideways phone, in a sample of windows.
 - All of the page itself: what it draws and says, that it asks the opponent at the right level and plays its answer, undo, saving, and two tabs at once, including one that's behind. One whole match is played by clicks, with the masks, command and score read back after every turn. Which kind of sound goes with each move is tested, as is turning them off, but nobody has listened to them.
 
 ## The code

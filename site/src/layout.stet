@@ -32,16 +32,27 @@ pub fn balcony(house: House, place: Int) -> Point {
 
 // Where the number of each link goes, in a chain that runs through these squares.
 pub fn number_spots(chain: [Square]) -> List<Point> {
-  var spots = List<Point>()
-  for at in 1..chain.size {
-    (start, end) = (middle_of(chain[at - 1]), middle_of(chain[at]))
+  var links = List<(Point, Point)>()
+  for at in 1..chain.size { links.push((middle_of(chain[at - 1]), middle_of(chain[at]))) }
+  middles = links.map(((start, end)) => halfway(start, end))
 
-    // In one lane, the upper guest's name is in the way, so the number goes just below her hull.
-    drop = if start.x == end.x { 9 } else { 0 }
-    spots.push(Point { x: (start.x + end.x) / 2, y: (start.y + end.y) / 2 + drop })
-  }
+  links.map(((start, end)) => {
+    middle = halfway(start, end)
+    if middles.count(other => other == middle) > 1 {
+      // Two links cross here, so each number moves down its own, away from the names above.
+      lower = if start.y > end.y { start } else { end }
+      Point { x: (3 * middle.x + 2 * lower.x) / 5, y: (3 * middle.y + 2 * lower.y) / 5 }
+    } else if start.x == end.x {
+      // In one lane, the upper guest's name is in the way, so the number goes just below her hull.
+      Point { x: middle.x, y: middle.y + 9 }
+    } else {
+      middle
+    }
+  })
+}
 
-  spots
+fn halfway(start: Point, end: Point) -> Point {
+  Point { x: (start.x + end.x) / 2, y: (start.y + end.y) / 2 }
 }
 
 expect middle_of(Square { lane: 0, row: 5 }) == Point { x: 82, y: 231 }

@@ -54,7 +54,9 @@
   pointer-events: none;
 }
 
+/* A badge is sized for a finger, but never so large for its board that it reaches a link's number. */
 .trade-badge {
+  --size: clamp(4.6cqw, 24px, 8cqw);
   position: absolute;
   z-index: 1;
   display: flex;
@@ -62,15 +64,15 @@
   justify-content: center;
   gap: 0;
   width: auto;
-  min-width: max(24px, 4.6cqw);
-  height: max(24px, 4.6cqw);
+  min-width: var(--size);
+  height: var(--size);
   min-height: 0;
   padding: 0 0.7cqw;
   border-radius: 99px;
   background: var(--ribbon);
   box-shadow: 0 1px 6px rgb(0 0 0 / 0.6);
   color: #4a0f26;
-  font-size: max(11px, 2.2cqw);
+  font-size: clamp(2.2cqw, 11px, 3.7cqw);
   font-weight: 700;
   translate: -50% -50%;
   cursor: pointer;

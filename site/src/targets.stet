@@ -104,8 +104,8 @@ view Threat(square: Square) {
   ></span>
 }
 
-// A badge is level with the middle of its square. A link's number is at a corner, or on an edge
-// between two guests of the chain, who have no badges, so it's never covered.
+// A badge is level with the middle of its square. A link's number is at a corner, or among guests
+// of the chain, who have no badges, so it's never covered.
 view TradeBadge(guest: Guest, chain: [Guest]) {
   at = layout.middle_of(game.position.square_of(guest))
   trades = chain.size - 1
