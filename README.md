@@ -64,7 +64,8 @@ This rival has one plain habit, so that a beginner can foresee its move. It does
 ### Looking back
 
 - **Picking a turn** in the chronicle shows the board and the score as they were after it. Back and Forward step between the opening and the present, and the latest turn is the present. No move or hint is allowed in the past.
-- **The chronicle scrolls** to keep the turn that's shown in view, and leaves the rest of the page where it is.
+- **While you look back, the chronicle scrolls** to keep the turn that's shown in view, and leaves the rest of the page where it is.
+- **In the present, a chronicle that you've scrolled stays where you put it** when a new turn comes.
 - **The computer's reply** leaves the view alone, whichever tab saves it. Any other change to the match returns to the present, as does a reload.
 - **"Play on from here"** makes the shown position the match, with the same rival and houses, and drops the later turns. It asks first if the match is unfinished, and it's dropped if another tab has changed the match first.
 

@@ -157,3 +157,13 @@ test "the computer's reply doesn't push the turn that's shown out of view" {
   wait(3s)
   expect chronicle(tab).size == 14 and is_turn_in_view(tab)
 }
+
+test "in the present, a chronicle that's been scrolled stays where it was put when a turn comes" {
+  tab = open_match(only(match_a, 12))
+  tab.resize(1366, 657)
+  tab.scroll_by(css(".chronicle ol"), 0.0, 2000.0)
+  first_turn = tab.bounding_box(css(".chronicle li:last-child"))
+  pole(tab, "livia", "d3")
+  expect chronicle(tab).size == 13 and not is_turn_in_view(tab)
+  expect (tab.bounding_box(css(".chronicle li:last-child")).y - first_turn.y).abs() < 1.0
+}
