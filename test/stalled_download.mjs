@@ -21,7 +21,7 @@ test("the Gondolier doesn't wait for a stalled download, nor play twice when it 
   await tab.click("#make-trade");
   await tab.waitFor(turn(2), 7);
   await pole(tab, "alba", "a2");
-  await tab.waitFor(turn(4), 2);
+  await tab.waitFor("[data-guest=dario].indoors", 2);
 
   held.resolve(true);
   await sleep(2000);
