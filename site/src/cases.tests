@@ -1,8 +1,9 @@
 // Matches whose slips, sure wins and Gondolier's moves were worked out apart from this program.
 import ./cast { Figure, Guest, House }
-import ./position { Move, Position }
+import ./helpers { written_moves }
+import ./position { Position }
 import ./record { Record }
-import ./setup { deals, opening, square_named }
+import ./setup { deals, opening }
 
 // Moon wins, and Sun's turn 7 is the only slip.
 pub const match_a = written_match(
@@ -71,28 +72,10 @@ fn against_gondolier(house: House, figures: [Figure], moves: Str) -> Record {
 fn written_match(figures: [Figure], moves: Str) -> Record {
   for deal in 0..deals {
     if Guest.all[..4].map(guest => opening(deal).mask_of(guest).figure) != figures { continue }
-    return Record {
-      start: :deal(deal),
-      rival: :friend,
-      moves: moves.split(',').list().map(written_move),
-    }
+    return Record { start: :deal(deal), rival: :friend, moves: written_moves(moves) }
   }
 
   panic("no deal has those figures")
-}
-
-// Reads a pole such as "Orso b3", a chain such as "Nives → Dario", or "wait".
-pub fn written_move(text: Str) -> Move {
-  if text.trim() == "wait" { return :wait }
-  if text.words().list() is [guest, square] {
-    return :pole(guest_named(guest), square_named(square))
-  }
-
-  :trade(text.split_text("→").list().map(guest_named))
-}
-
-fn guest_named(name: Str) -> Guest {
-  Guest.from_name(name.trim().lower_ascii()) else panic("there's no such guest")
 }
 
 // The match with only its first turns played.

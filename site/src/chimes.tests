@@ -1,6 +1,6 @@
 import test_tabs { wait }
+import ./helpers { written_move }
 import ./record { Record }
-import ./setup { square_named }
 import ./visitor { chronicle, open_match, pole }
 
 data FakeSpeaker { is_blocked: Bool = false }
@@ -24,7 +24,7 @@ test "a move is heard, unless the sound is off" with test_tabs, Speaker = FakeSp
 
 test "a tab that may not make a sound yet doesn't save up its notes"
     with test_tabs, Speaker = FakeSpeaker { is_blocked: true } {
-  tab = open_match(Record { moves: [:pole(:alba, square_named("a3"))] })
+  tab = open_match(Record { moves: [written_move("Alba a3")] })
   wait(3s)
   expect chronicle(tab).size == 2 and heard().is_empty()
 }

@@ -1,10 +1,8 @@
 // Starting, undoing and finishing a match.
 import test_tabs { css, open_tab, wait }
 import ./cases { match_a, match_c, only }
-import ./cast { Guest }
-import ./position { Move }
+import ./helpers { written_moves }
 import ./record { Record }
-import ./setup { square_named }
 import ./visitor { chronicle, drawn_at, open_match, pick, pole, scores, status }
 
 with test_tabs
@@ -66,24 +64,13 @@ test "Undo goes back to before your move, whenever it's pressed" {
   expect drawn_at(tab, "alba") == "82px 759px"
 }
 
-fn stroke(guest: Guest, to: Str) -> Move { :pole(guest, square_named(to)) }
-
 // Bruno and Marco have landed. Dario is a stroke from the ball, and Sun is to move.
 fn match_point() -> Record {
   Record {
     rival: :friend,
-    moves: [
-      stroke(:bruno, "d4"),
-      stroke(:marco, "c4"),
-      stroke(:bruno, "f7"),
-      stroke(:marco, "a7"),
-      stroke(:dario, "e3"),
-      stroke(:livia, "f2"),
-      stroke(:dario, "e4"),
-      stroke(:livia, "f3"),
-      stroke(:dario, "e6"),
-      stroke(:livia, "f4"),
-    ],
+    moves: written_moves(
+      "Bruno d4, Marco c4, Bruno f7, Marco a7, Dario e3, Livia f2, Dario e4, Livia f3, Dario e6, Livia f4"
+    ),
   }
 }
 

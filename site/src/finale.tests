@@ -1,6 +1,7 @@
 import random
 import test_tabs { BrowserTab, css, wait }
-import ./cases { match_a, match_b, match_d, only, written_move }
+import ./cases { match_a, match_b, match_d, only }
+import ./helpers { written_move }
 import ./moves { legal_moves }
 import ./record { Record }
 import ./slips

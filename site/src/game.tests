@@ -3,17 +3,15 @@ import json
 import random
 import test_tabs { BrowserTab, css, open_tab, wait }
 import ./cast { House }
+import ./helpers { written_move, written_moves }
 import ./moves { legal_moves }
 import ./puzzles { Puzzle }
 import ./record { Record }
-import ./setup { square_named }
-import ./visitor { chronicle, drawn_at, open_match, pick, pole, saved_text, status }
+import ./visitor {
+  chronicle, drawn_at, open_match, pick, pole, save_unheard, saved_match, saved_progress, status,
+}
 
 with test_tabs
-
-const alba_ahead = Move.pole(:alba, square_named("a3"))
-const dario_ahead = Move.pole(:dario, square_named("c3"))
-const livia_ahead = Move.pole(:livia, square_named("f3"))
 
 test "the page plays the move that the opponent chooses, at the match's own level" {
   // The three levels each answer this differently.
@@ -64,20 +62,9 @@ test "on the page, the computer doesn't land your winning guest while it has ano
   expect replayed.turns.size == kept.moves.size + 1 and replayed.position.winner() != House.sun
 }
 
-// Another tab saves this match, and the news hasn't reached this one yet.
-fn save_unheard(tab: BrowserTab, kept: Record) {
-  tab.store(:local, "progress", saved_text(kept), is_heard: false)
-}
-
-fn saved_progress(tab: BrowserTab) -> Progress {
-  json.decode<Progress>(tab.stored(:local, "progress") else "")
-}
-
-fn saved_match(tab: BrowserTab) -> Record { saved_progress(tab).ongoing }
-
 test "a pole doesn't replace the move that another tab has just made" {
   tab = open_match(Record { rival: :friend })
-  theirs = Record { rival: :friend, moves: [dario_ahead] }
+  theirs = Record { rival: :friend, moves: written_moves("Dario c3") }
   save_unheard(tab, theirs)
   pole(tab, "alba", "a3")
   expect saved_match(tab) == theirs and chronicle(tab) == ["Sun poles Dario to c3."]
@@ -87,7 +74,7 @@ test "a trade that comes too late leaves the masks where the other tab has them"
   tab = open_match(Record { rival: :friend })
   pick(tab, "bruno")
   tab.click("Pass the mask to Orso, in 2 trades")
-  theirs = Record { rival: :friend, moves: [dario_ahead] }
+  theirs = Record { rival: :friend, moves: written_moves("Dario c3") }
   save_unheard(tab, theirs)
   tab.click("Make 2 trades")
   wait(2s)
@@ -95,7 +82,7 @@ test "a trade that comes too late leaves the masks where the other tab has them"
 }
 
 test "the computer's reply doesn't replace the match that another tab has just begun" {
-  tab = open_match(Record { moves: [alba_ahead] })
+  tab = open_match(Record { moves: written_moves("Alba a3") })
   theirs = Record { start: :deal(5), rival: :friend }
   save_unheard(tab, theirs)
   wait(3s)
@@ -103,8 +90,8 @@ test "the computer's reply doesn't replace the match that another tab has just b
 }
 
 test "Undo doesn't erase moves that it hasn't seen" {
-  tab = open_match(Record { rival: :friend, moves: [alba_ahead] })
-  theirs = Record { rival: :friend, moves: [alba_ahead, livia_ahead, dario_ahead] }
+  tab = open_match(Record { rival: :friend, moves: written_moves("Alba a3") })
+  theirs = Record { rival: :friend, moves: written_moves("Alba a3, Livia f3, Dario c3") }
   save_unheard(tab, theirs)
   tab.click("Undo")
   wait(1s)
@@ -119,7 +106,7 @@ fn finished_match() -> Record {
 
 test "Play again doesn't erase the next match, if another tab has begun it" {
   tab = open_match(finished_match())
-  theirs = Record { rival: :friend, moves: [alba_ahead, livia_ahead] }
+  theirs = Record { rival: :friend, moves: written_moves("Alba a3, Livia f3") }
   save_unheard(tab, theirs)
   tab.click("Play again")
   wait(1s)
@@ -140,7 +127,7 @@ fn finished_attempt(puzzle: Puzzle, follows_hints: Bool) -> Record {
 
 // Each way to change what's saved, as a record to start from and the things to click.
 fn ways_to_save() -> List<(Record, List<Text>)> {
-  match_begun = Record { rival: :friend, moves: [alba_ahead] }
+  match_begun = Record { rival: :friend, moves: written_moves("Alba a3") }
   [
     (match_begun, [css("#guest-livia"), "Pole to f3"]),
     (match_begun, [css("#guest-orso"), css("#guest-dario"), "Make the trade"]),
@@ -162,7 +149,7 @@ test "a button changes what's saved just when its tab is up to date" {
   tab = open_match(shown)
   is_behind = each(true, false)
   if is_behind {
-    ongoing = json.encode(Record { rival: :friend, moves: [dario_ahead] })
+    ongoing = json.encode(Record { rival: :friend, moves: written_moves("Dario c3") })
     attempt = json.encode(Record { start: :puzzle(:long_ribbon) })
     tab.store(:local, "progress", "\{\"ongoing\":{ongoing},\"attempt\":{attempt}}", is_heard: false)
   }

@@ -1,9 +1,26 @@
 // What the tests of several files share.
 import random
-import ./cast { House }
+import ./cast { Guest, House }
 import ./moves { legal_moves }
-import ./position { Position }
-import ./setup { deals, opening }
+import ./position { Move, Position }
+import ./setup { deals, opening, square_named }
+
+// Reads a pole such as "Orso b3", a chain such as "Nives → Dario", or "wait".
+pub fn written_move(text: Str) -> Move {
+  if text.trim() == "wait" { return :wait }
+  if text.words().list() is [guest, square] {
+    return :pole(guest_named(guest), square_named(square))
+  }
+
+  :trade(text.split_text("→").list().map(guest_named))
+}
+
+fn guest_named(name: Str) -> Guest {
+  Guest.from_name(name.trim().lower_ascii()) else panic("there's no such guest")
+}
+
+// Reads moves that have commas between them.
+pub fn written_moves(text: Str) -> List<Move> { text.split(',').list().map(written_move) }
 
 // Each position of a match that's played at random, from the deal to the end.
 pub fn random_match(seed: Int) -> List<Position> {

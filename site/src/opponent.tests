@@ -1,6 +1,5 @@
-import ./cases { written_move }
 import ./cast { House }
-import ./helpers { random_match }
+import ./helpers { random_match, written_move, written_moves }
 import ./moves { legal_moves }
 import ./setup { opening, square_named, written }
 
@@ -14,7 +13,7 @@ fn bruno_at_the_steps(livia_square: Str) -> Position {
 
 test "a fatal proposal is replaced by a safe move" {
   position = bruno_at_the_steps("f3")
-  fatal = Move.pole(:bruno, square_named("a7"))
+  fatal = written_move("Bruno a7")
   expect hands_over(position, fatal)
   expect safeguard(position, fatal) is some(move) and not hands_over(position, move)
   expect choose(position, each(:gondolier, :novice, :courtier, :doge), 1) is some(choice)
@@ -22,7 +21,7 @@ test "a fatal proposal is replaced by a safe move" {
 }
 
 test "the check works for Sun too, and lets a first guest land" {
-  landing = Move.pole(:marco, square_named("a7"))
+  landing = written_move("Marco a7")
   livia_square = each("a7", "f1")
   position = written(
     "a1 moon_jester, c1 moon_heron, e1 moon_fox, c3 sun_jester, {livia_square} moon_lion, a6 sun_lion, a4 sun_fox, c4 sun_heron"
@@ -34,7 +33,7 @@ test "the check works for Sun too, and lets a first guest land" {
 
 test "with no safe move, it lands the winning guest" {
   position = bruno_at_the_steps("d4")
-  expect choose(position, :doge, 1)?.move == Move.pole(:bruno, square_named("a7"))
+  expect choose(position, :doge, 1)?.move == written_move("Bruno a7")
 }
 
 test "even the weaker levels take a win that's there" (seed: u8) {
@@ -120,7 +119,7 @@ test "the Novice, the Courtier and the Doge play as they always have" {
   )
 
   var position = opening(5)
-  for at, move in moves.split(',').list().map(written_move) {
+  for at, move in written_moves(moves) {
     expect choose(position, level, 7 + at)?.move == move
     position = position.after(move)
   }

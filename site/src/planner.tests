@@ -1,5 +1,5 @@
 import ./cases { after_turn, match_a, match_b, match_c }
-import ./helpers { random_match }
+import ./helpers { random_match, written_move }
 import ./setup { opening, written }
 
 fn ideas_at(position: Position) -> List<Idea> {
@@ -73,7 +73,7 @@ test "every idea is legal, does what it says, and names whom it lends away" (see
 test "no chain is planned once the match is won" {
   won = written(
     "a7 sun_lion, a6 sun_fox, a1 sun_jester, c1 sun_heron, e1 moon_lion, f1 moon_fox, e3 moon_jester, c3 moon_heron"
-  ).after(:pole(:bruno, setup.square_named("b7")))
+  ).after(written_move("Bruno b7"))
   expect won.winner() is not none and route(won, [:livia], :marco) is none
 }
 

@@ -2,7 +2,7 @@
 import test_tabs { BrowserTab, css, open_tab, wait }
 import ./cases { match_a, match_c, only }
 import ./record { Record }
-import ./visitor { chronicle, open_match, pick_turn, saved_match, saved_text, status }
+import ./visitor { chronicle, open_match, pick_turn, save_unheard, saved_match, status }
 
 with test_tabs
 
@@ -68,7 +68,7 @@ test "it's dropped if another tab has changed the match, unheard, during the que
   tab = open_match(only(match_c, 6))
   pick_turn(tab, 3)
   tab.click("Play on from here")
-  tab.store(:local, "progress", saved_text(match_c), is_heard: false)
+  save_unheard(tab, match_c)
   tab.click("Drop the later turns")
   wait(2s)
   expect saved_match(tab) == match_c and status(tab) == "Moon to move" and chronicle(tab).size == 7

@@ -1,16 +1,16 @@
+import ./helpers { written_move }
 import ./setup { opening, square_named, written }
 
-fn pole(guest: Guest, to: Str) -> Move { :pole(guest, square_named(to)) }
 fn where_is(position: Position, guest: Guest) -> Text { position.square_of(guest).title() }
 
 test "a lent guest obeys the rival, and moves as her new mask does" {
   start = opening(0)
-  expect start.allows(pole(:dario, "a3")) and not start.allows(pole(:orso, "f3"))
+  expect start.allows(written_move("Dario a3")) and not start.allows(written_move("Orso f3"))
 
   lent = start.after(:trade([:chiara, :orso]))
   expect lent.mask_of(:chiara) == :moon_heron and lent.mask_of(:orso) == :sun_jester
   expect lent.turn == :moon
-  expect lent.allows(pole(:chiara, "a2")) and not lent.allows(pole(:orso, "d3"))
+  expect lent.allows(written_move("Chiara a2")) and not lent.allows(written_move("Orso d3"))
 }
 
 test "a chain carries the first mask to the end, and moves the others back by one" {
@@ -33,9 +33,9 @@ test "masks that were just traded are tied for a turn, and nobody trades twice r
   expect not tied.allows(:trade([:dario, :bruno])) and not tied.allows(:trade([:marco, :orso]))
   expect tied.allows(:trade([:marco, :livia]))
 
-  resting = tied.after(pole(:livia, "f2"))
+  resting = tied.after(written_move("Livia f2"))
   expect not resting.allows(:trade([:alba, :bruno]))
-  rested = resting.after(pole(:alba, "a2")).after(pole(:livia, "f3"))
+  rested = resting.after(written_move("Alba a2")).after(written_move("Livia f3"))
   expect rested.allows(:trade([:orso, :dario]))
 }
 
@@ -43,12 +43,12 @@ const at_the_gate = "c3 sun_lion, a1 sun_fox, b1 sun_jester, e3 sun_heron, d3 mo
 
 test "a guard admits his own house's masks, and no others" {
   start = written(at_the_gate)
-  expect where_is(start.after(pole(:alba, "c4")), :alba) == "c4"
-  expect where_is(start.after(pole(:dario, "e4")), :dario) == "e5"
+  expect where_is(start.after(written_move("Alba c4")), :alba) == "c4"
+  expect where_is(start.after(written_move("Dario e4")), :dario) == "e5"
 }
 
 test "lending a guest gets her past the rival's guard" {
-  waiting = written(at_the_gate).after(pole(:alba, "c4")).after(pole(:livia, "d4"))
+  waiting = written(at_the_gate).after(written_move("Alba c4")).after(written_move("Livia d4"))
   lent = waiting.after(:trade([:alba, :livia]))
   expect where_is(lent, :alba) == "c5" and lent.commander_of(:alba) == :moon
   expect where_is(lent, :livia) == "d5" and lent.commander_of(:livia) == :sun
@@ -58,16 +58,16 @@ test "a gondola that the guard would admit waits until the far side is clear" {
   start = written(
     "e3 sun_lion, e5 sun_fox, b1 sun_jester, a1 sun_heron, d1 moon_lion, f1 moon_fox, e1 moon_jester, c1 moon_heron"
   )
-  waiting = start.after(pole(:alba, "e4")).after(pole(:livia, "d2"))
+  waiting = start.after(written_move("Alba e4")).after(written_move("Livia d2"))
   expect where_is(waiting, :alba) == "e4"
-  expect where_is(waiting.after(pole(:bruno, "d6")), :alba) == "e5"
+  expect where_is(waiting.after(written_move("Bruno d6")), :alba) == "e5"
 }
 
 test "when nothing in the canal can be poled, the guards let everyone through" {
   start = written(
     "a3 sun_lion, b4 sun_fox, c4 sun_jester, a7 sun_heron, d4 moon_lion, e4 moon_fox, f4 moon_jester, a7 moon_heron"
   )
-  next = start.after(pole(:alba, "a4"))
+  next = start.after(written_move("Alba a4"))
   expect Guest.all.map(guest => where_is(next, guest)).join(" ") == "a5 b5 c5 a7 d5 e5 f5 a7"
 }
 
@@ -77,9 +77,9 @@ test "a house has to move if it can, even to land the guest who wins for its riv
     turn: :moon,
   )
   expect not start.allows(:wait)
-  over = start.after(pole(:bruno, "a7"))
+  over = start.after(written_move("Bruno a7"))
   expect over.winner() == House.sun
-  expect not over.allows(pole(:chiara, "a2")) and not over.allows(:wait)
+  expect not over.allows(written_move("Chiara a2")) and not over.allows(:wait)
 }
 
 test "a house that can neither pole nor trade waits" {

@@ -1,30 +1,27 @@
-import ./setup { square_named }
-
-const sun_move = Move.pole(:alba, square_named("a3"))
-const moon_move = Move.pole(:livia, square_named("f3"))
+import ./helpers { written_move, written_moves }
 
 test "the computer's turn takes only a choice that was made for that very position" {
   var progress = Progress()
-  progress.add_move(progress.current(), sun_move)
+  progress.add_move(progress.current(), written_move("Alba a3"))
   seen = progress.current()
-  expect seen.moves == [sun_move]
+  expect seen.moves == written_moves("Alba a3")
 
-  progress.add_move(seen, moon_move)
+  progress.add_move(seen, written_move("Livia f3"))
   elsewhere = Record { moves: [:trade([:dario, :orso])] }.replay().position
   progress.add_reply(seen, opponent.choose(elsewhere, :novice, 0) else panic("there's a move"))
   expect progress.current() == seen
 
   choice = opponent.choose(seen.replay().position, :novice, 0) else panic("there's a move")
   progress.add_reply(seen, choice)
-  expect progress.current().moves == [sun_move, choice.move]
+  expect progress.current().moves == [written_move("Alba a3"), choice.move]
 }
 
 test "playing on keeps the first turns of a match, but never cuts a puzzle" {
   var progress = Progress()
   progress.begin(progress.current(), :deal(0), :friend, 7)
-  for move in [sun_move, moon_move] { progress.add_move(progress.current(), move) }
+  for move in written_moves("Alba a3, Livia f3") { progress.add_move(progress.current(), move) }
   progress.play_on(progress.current(), 1)
-  expect progress.current() == Record { rival: :friend, seed: 7, moves: [sun_move] }
+  expect progress.current() == Record { rival: :friend, seed: 7, moves: written_moves("Alba a3") }
 
   progress.begin(progress.current(), :puzzle(:loan), :friend, 0)
   progress.add_move(progress.current(), :trade([:alba, :bruno]))

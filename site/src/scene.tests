@@ -1,4 +1,4 @@
-import ./helpers { random_match }
+import ./helpers { random_match, written_move }
 import ./moves { legal_moves }
 import ./setup { opening, square_named }
 
@@ -10,11 +10,11 @@ fn cues(before: Position, move: Move) -> List<Cue> {
 test "a move is shown and heard one thing at a time" {
   expect cues(opening(0), :trade([:bruno, :dario, :orso])) == [Cue.trade, :trade]
 
-  to_bridge = Move.pole(:bruno, square_named("d4"))
+  to_bridge = written_move("Bruno d4")
   expect cues(opening(0), to_bridge) == [Cue.stroke, :crossing]
 
-  later = opening(0).after(to_bridge).after(:pole(:livia, square_named("f2")))
-  expect cues(later, :pole(:bruno, square_named("f7"))) == [Cue.stroke, :arrival]
+  later = opening(0).after(to_bridge).after(written_move("Livia f2"))
+  expect cues(later, written_move("Bruno f7")) == [Cue.stroke, :arrival]
 }
 
 test "no two guests are ever drawn in one place" (seed: u8) {

@@ -1,5 +1,5 @@
-import ./cases { match_a, match_b, match_d, only, written_move }
-import ./helpers { wins_plainly }
+import ./cases { match_a, match_b, match_d, only }
+import ./helpers { wins_plainly, written_move }
 import ./record { Record }
 
 fn review_of(record: Record) -> Review {

@@ -1,7 +1,8 @@
+import ./helpers { written_move }
 import ./setup { opening, square_named, written }
 
 test "a plain pole has nothing more to tell" {
-  expect tell(opening(0), :pole(:alba, square_named("a3"))) == "Sun poles Alba to a3."
+  expect tell(opening(0), written_move("Alba a3")) == "Sun poles Alba to a3."
 }
 
 test "a trade tells who changes sides, and who gets past the guards" {
@@ -19,7 +20,7 @@ test "a landing is credited to the face" {
     "c6 moon_lion, d3 sun_fox, b1 sun_jester, a1 sun_heron, d2 sun_lion, f1 moon_fox, e1 moon_jester, d1 moon_heron",
     turn: :moon,
   )
-  expect tell(position, :pole(:alba, square_named("c7")))
+  expect tell(position, written_move("Alba c7"))
     == "Moon poles Alba to the ball. Alba scores for Sun!"
 }
 
@@ -27,6 +28,6 @@ test "a jam is explained" {
   position = written(
     "a3 sun_lion, b4 sun_fox, c4 sun_jester, a7 sun_heron, d4 moon_lion, e4 moon_fox, f4 moon_jester, a7 moon_heron"
   )
-  expect tell(position, :pole(:alba, square_named("a4")))
+  expect tell(position, written_move("Alba a4"))
     .starts_with("Sun poles Alba to a4. The canal is jammed, so the guards let Alba by.")
 }

@@ -6,13 +6,20 @@ import ./progress { Progress }
 import ./record { Record }
 
 // What the browser keeps while this match or puzzle is going on.
-pub fn saved_text(record: Record) -> Text {
+fn saved_text(record: Record) -> Text {
   field = if record.puzzle() is none { "ongoing" } else { "attempt" }
   "\{\"{field}\":{json.encode(record)}}"
 }
 
-pub fn saved_match(tab: BrowserTab) -> Record {
-  json.decode<Progress>(tab.stored(:local, "progress") else "").ongoing
+pub fn saved_progress(tab: BrowserTab) -> Progress {
+  json.decode<Progress>(tab.stored(:local, "progress") else "")
+}
+
+pub fn saved_match(tab: BrowserTab) -> Record { saved_progress(tab).ongoing }
+
+// Another tab saves this match, and the news hasn't reached this one yet.
+pub fn save_unheard(tab: BrowserTab, record: Record) {
+  tab.store(:local, "progress", saved_text(record), is_heard: false)
 }
 
 // Opens the page with this match saved in the browser.
