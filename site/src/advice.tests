@@ -1,9 +1,10 @@
 // The signs and diagrams that someone would plan a move by.
 import random
 import test_tabs { css, open_tab, wait }
-import ./cases { match_a, match_b, only }
-import ./moves { legal_moves }
+import ./cases { match_a, match_b }
+import ./helpers { only, played_at_random }
 import ./record { Record }
+import ./setup { opening }
 import ./visitor { open_match, pick, pole }
 
 with test_tabs
@@ -33,25 +34,23 @@ test "what a guard will say can be read without a mouse" {
 
 test "whatever hovering would say is on the guest's card too, all through a match" {
   set_time_limit(120s)
-  var rng = random.new(3), record = Record { rival: :friend }, warnings = Set<Text>()
-  while rng.choice(legal_moves(record.replay().position)) is some(move) {
-    if move is :pole(guest, _) {
-      tab = open_match(record)
-      pick(tab, guest.name)
-      at_bridge = record.replay().position.destinations(guest).filter(square => square.row == 3)
-      expect tab.count(css("main [title]")) == at_bridge.size
-      sentences = tab.texts(css(".guest-card p")).join("").split('.').list().map(part => Text(part))
-      for square in at_bridge {
-        tip = tab.attribute(css("[aria-label='Pole to {square.title()}'] [title]"), "title") else ""
-        expect sentences.filter(sentence => sentence.contains(square.title())) is [sentence]
-          and sentence.contains(tip)
-        warnings.add(tip)
-      }
-
-      tab.close()
+  var rng = random.new(3), warnings = Set<Text>()
+  turns = played_at_random(edit rng, opening(0)).turns
+  for at, turn in turns {
+    :pole(guest, _) = turn.move else continue
+    tab = open_match(Record { rival: :friend, moves: turns[..at].map(it => it.move) })
+    pick(tab, guest.name)
+    at_bridge = turn.before.destinations(guest).filter(square => square.row == 3)
+    expect tab.count(css("main [title]")) == at_bridge.size
+    sentences = tab.texts(css(".guest-card p")).join("").split('.').list().map(part => Text(part))
+    for square in at_bridge {
+      tip = tab.attribute(css("[aria-label='Pole to {square.title()}'] [title]"), "title") else ""
+      expect sentences.filter(sentence => sentence.contains(square.title())) is [sentence]
+        and sentence.contains(tip)
+      warnings.add(tip)
     }
 
-    record = record.with_move(move)
+    tab.close()
   }
 
   expect warnings.size == 2

@@ -1,6 +1,5 @@
-import random
 import test_tabs { css, open_tab, wait }
-import ./moves { legal_moves }
+import ./helpers { played_at_random_until }
 import ./record { Record }
 import ./visitor { chronicle, drawn_at, open_match, pick, pole, scores, status }
 
@@ -111,13 +110,7 @@ test "on a phone that's held sideways, the whole board is in sight" {
 
 // A match between friends that has come to a turn in which the house to move is stuck.
 fn stuck_match() -> Record {
-  var rng = random.new(1), record = Record { rival: :friend }
-  while not record.replay().position.allows(:wait) {
-    move = rng.choice(legal_moves(record.replay().position))
-    record = if move is some(next) { record.with_move(next) } else { Record { rival: :friend } }
-  }
-
-  record
+  played_at_random_until(Record { rival: :friend }, it => it.replay().position.allows(:wait))
 }
 
 test "a house that can't move is told so, and waits" {

@@ -2,10 +2,10 @@
 import random
 import test_tabs { BrowserTab, css }
 import ./cast { House }
-import ./moves { legal_moves }
+import ./helpers { played_at_random }
 import ./position { Position }
-import ./record { Record }
-import ./setup
+import ./record { Record, Replay }
+import ./setup { opening }
 import ./visitor { drawn_at, make_move, open_match, scores, status }
 
 with test_tabs
@@ -32,11 +32,11 @@ fn expect_shown(tab: BrowserTab, position: Position) {
 test "every turn shows each mask on its wearer, command by mask and the score by face" {
   set_time_limit(240s)
   tab = open_match(Record { rival: :friend })
-  var rng = random.new(30), position = setup.opening(0)
-  while rng.choice(legal_moves(position)) is some(move) {
-    make_move(tab, move)
-    position = position.after(move)
-    expect_shown(tab, position)
+  var rng = random.new(30)
+  Replay { turns, position } = played_at_random(edit rng, opening(0))
+  for turn in turns {
+    make_move(tab, turn.move)
+    expect_shown(tab, turn.before.after(turn.move))
   }
 
   // With this seed, guests of both houses land in their rival's masks.

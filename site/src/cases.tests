@@ -1,7 +1,6 @@
 // Matches whose slips, sure wins and Gondolier's moves were worked out apart from this program.
 import ./cast { Figure, Guest, House }
 import ./helpers { written_moves }
-import ./position { Position }
 import ./record { Record }
 import ./setup { deals, opening }
 
@@ -77,13 +76,6 @@ fn written_match(figures: [Figure], moves: Str) -> Record {
 
   panic("no deal has those figures")
 }
-
-// The match with only its first turns played.
-pub fn only(record: Record, turns: Int) -> Record {
-  Record { ..record, moves: record.moves[..turns] }
-}
-
-pub fn after_turn(record: Record, turn: Int) -> Position { only(record, turn).replay().position }
 
 test "every move of the four matches is legal" {
   for record in [match_a, match_b, match_c, match_d] {

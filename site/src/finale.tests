@@ -1,8 +1,6 @@
-import random
 import test_tabs { BrowserTab, css, wait }
-import ./cases { match_a, match_b, match_d, only }
-import ./helpers { written_move }
-import ./moves { legal_moves }
+import ./cases { match_a, match_b, match_d }
+import ./helpers { only, played_at_random_until, written_move }
 import ./record { Record }
 import ./slips
 import ./solver { Solver }
@@ -62,22 +60,12 @@ test "a puzzle's finale says nothing of slips" {
 
 // A random match in which the loser slips more than once, and the winner slips too.
 fn seesaw() -> Record {
-  var rng = random.new(1), record = Record { rival: :friend }
-  loop {
-    if rng.choice(legal_moves(record.replay().position)) is some(move) {
-      record = record.with_move(move)
-      continue
-    }
-
+  played_at_random_until(Record { rival: :friend }, record => {
+    winner = record.replay().position.winner() else return false
     var solver = Solver()
     judged = slips.review(edit solver, record.replay().turns)
-    winner = record.replay().position.winner() else panic("it's over")
-    if judged.last_slip_by(winner) is not none and judged.better.count(it => it is not none) >= 3 {
-      return record
-    }
-
-    record = Record { rival: :friend }
-  }
+    judged.last_slip_by(winner) is not none and judged.better.count(it => it is not none) >= 3
+  })
 }
 
 test "when both houses slipped, it's the loser's last slip that's shown" {

@@ -1,9 +1,8 @@
 // The computer's part in a match, and what's saved when another tab has got there first.
 import json
-import random
 import test_tabs { BrowserTab, css, open_tab, wait }
 import ./cast { House }
-import ./helpers { written_move, written_moves }
+import ./helpers { played_at_random_until, written_move, written_moves }
 import ./moves { legal_moves }
 import ./puzzles { Puzzle }
 import ./record { Record }
@@ -44,14 +43,12 @@ test "an old save opens against the rival that it had, with all of its turns" {
 
 // A match in which Moon, played by the computer, could land the winning guest for Sun but needn't.
 fn tempting_match() -> Record {
-  var rng = random.new(1), kept = Record {}
-  loop {
-    now = kept.replay().position
+  played_at_random_until(Record {}, record => {
+    now = record.replay().position
     moves = legal_moves(now)
     fatal = moves.count(move => now.after(move).winner() == House.sun)
-    if now.turn == :moon and 0 < fatal < moves.size { return kept }
-    kept = if rng.choice(moves) is some(move) { kept.with_move(move) } else { Record {} }
-  }
+    now.turn == :moon and 0 < fatal < moves.size
+  })
 }
 
 test "on the page, the computer doesn't land your winning guest while it has another move" {

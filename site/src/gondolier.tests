@@ -20,27 +20,27 @@ test "it makes each of its moves in the six worked matches, whatever the seed" (
 }
 
 // Moon is to move, and Alba is at the ball. Bruno, in the Moon Fox, could join her at b7 or d7.
-fn bruno_at_the_steps(others: Str) -> Position {
+fn fox_could_land_bruno(others: Str) -> Position {
   written("a7 moon_heron, c6 moon_fox, {others}", turn: :moon)
 }
 
 test "it passes over landing your second guest, for the next pole by its habit" {
   // Chiara could trade, and Livia could reach only row 2.
-  position = bruno_at_the_steps(
+  position = fox_could_land_bruno(
     "a1 moon_lion, b1 sun_heron, f1 moon_jester, f4 sun_fox, d1 sun_jester, a4 sun_lion"
   )
   expect chosen(position) == written_move("Chiara a3")
 }
 
 test "it trades if its only poles would land your second guest" {
-  position = bruno_at_the_steps(
+  position = fox_could_land_bruno(
     "a1 sun_jester, c3 sun_heron, d4 moon_jester, f4 moon_lion, e3 sun_fox, a4 sun_lion"
   )
   expect chosen(position) == written_move("Livia → Dario")
 }
 
 test "if every move lands your second guest, it takes the one furthest to the left" {
-  position = bruno_at_the_steps(
+  position = fox_could_land_bruno(
     "a1 sun_jester, c1 sun_heron, d4 moon_jester, f4 moon_lion, e1 sun_fox, a4 sun_lion"
   )
   expect chosen(position) == written_move("Bruno b7")

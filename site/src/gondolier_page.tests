@@ -1,6 +1,7 @@
 // Playing against the Gondolier on the page.
 import test_tabs { BrowserTab, css, open_tab, wait }
-import ./cases { gondolier_wins, higher_row, no_move, no_pole, only, own_guest, rows_dario }
+import ./cases { gondolier_wins, higher_row, no_move, no_pole, own_guest, rows_dario }
+import ./helpers { only }
 import ./record { Record }
 import ./visitor {
   chronicle, make_move, marked, open_match, pick_turn, saved_match, scores, status,

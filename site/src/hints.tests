@@ -1,6 +1,6 @@
-import ./cases { after_turn, match_a, match_b, match_c }
+import ./cases { match_a, match_b, match_c }
 import ./cast { House }
-import ./helpers { random_match, wins_plainly, written_move }
+import ./helpers { after_turn, random_match, wins_plainly, written_move }
 import ./setup { opening, written }
 
 fn hint_at(position: Position, proposed: Move? = none) -> Hint {

@@ -1,6 +1,7 @@
 // Looking back through a match or a puzzle.
 import test_tabs { BrowserTab, css, open_tab, wait }
-import ./cases { match_a, match_c, only }
+import ./cases { match_a, match_c }
+import ./helpers { only }
 import ./visitor { chronicle, drawn_at, open_match, pick, pick_turn, pole, scores, status }
 
 with test_tabs

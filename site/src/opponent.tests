@@ -4,7 +4,7 @@ import ./moves { legal_moves }
 import ./setup { opening, square_named, written }
 
 // Alba is at the ball, and Bruno is a stroke from it in a Moon mask. Moon has one other gondola.
-fn bruno_at_the_steps(livia_square: Str) -> Position {
+fn lion_could_land_bruno(livia_square: Str) -> Position {
   written(
     "a7 moon_heron, a6 moon_lion, a1 sun_jester, c1 sun_heron, {livia_square} moon_jester, f4 moon_fox, e1 sun_fox, a4 sun_lion",
     turn: :moon,
@@ -12,7 +12,7 @@ fn bruno_at_the_steps(livia_square: Str) -> Position {
 }
 
 test "a fatal proposal is replaced by a safe move" {
-  position = bruno_at_the_steps("f3")
+  position = lion_could_land_bruno("f3")
   fatal = written_move("Bruno a7")
   expect hands_over(position, fatal)
   expect safeguard(position, fatal) is some(move) and not hands_over(position, move)
@@ -32,7 +32,7 @@ test "the check works for Sun too, and lets a first guest land" {
 }
 
 test "with no safe move, it lands the winning guest" {
-  position = bruno_at_the_steps("d4")
+  position = lion_could_land_bruno("d4")
   expect choose(position, :doge, 1)?.move == written_move("Bruno a7")
 }
 

@@ -1,5 +1,5 @@
-import ./cases { after_turn, match_a, match_b, match_c }
-import ./helpers { random_match, written_move }
+import ./cases { match_a, match_b, match_c }
+import ./helpers { after_turn, random_match, written_move }
 import ./setup { opening, written }
 
 fn ideas_at(position: Position) -> List<Idea> {

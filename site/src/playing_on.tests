@@ -1,6 +1,7 @@
 // Playing on from an earlier turn.
 import test_tabs { BrowserTab, css, open_tab, wait }
-import ./cases { match_a, match_c, only }
+import ./cases { match_a, match_c }
+import ./helpers { only }
 import ./record { Record }
 import ./visitor { chronicle, open_match, pick_turn, save_unheard, saved_match, status }
 

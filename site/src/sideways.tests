@@ -1,7 +1,8 @@
 // The page on a phone that's held sideways.
 import random
 import test_tabs { BrowserTab, css, open_blank_tab, wait }
-import ./cases { gondolier_wins, match_a, only }
+import ./cases { gondolier_wins, match_a }
+import ./helpers { only }
 import ./record { Record }
 import ./visitor { chronicle, is_inside, open_match, status, window_box }
 

@@ -1,5 +1,5 @@
-import ./cases { match_a, match_b, match_d, only }
-import ./helpers { wins_plainly, written_move }
+import ./cases { match_a, match_b, match_d }
+import ./helpers { only, wins_plainly, written_move }
 import ./record { Record }
 
 fn review_of(record: Record) -> Review {
@@ -8,7 +8,7 @@ fn review_of(record: Record) -> Review {
 }
 
 // The slips' turns, where the first is 1.
-fn marked(record: Record) -> List<Int> {
+fn slip_turns(record: Record) -> List<Int> {
   var found = List<Int>()
   for at, better in review_of(record).better {
     if better is not none { found.push(at + 1) }
@@ -18,14 +18,14 @@ fn marked(record: Record) -> List<Int> {
 }
 
 test "a move that gives the rival a sure win is a slip, and those that follow it aren't" {
-  expect marked(match_a) == [7] and marked(match_b) == [8]
+  expect slip_turns(match_a) == [7] and slip_turns(match_b) == [8]
   expect review_of(match_a).better[6] == written_move("Nives → Dario → Orso")
   expect review_of(match_a).last_slip_by(:sun) == 6
   expect review_of(match_a).last_slip_by(:moon) is none
 }
 
 test "a move isn't a slip when every other would have lost too" {
-  expect marked(match_d).is_empty() and review_of(match_d).last_slip_by(:sun) is none
+  expect slip_turns(match_d).is_empty() and review_of(match_d).last_slip_by(:sun) is none
 }
 
 test "landing the rival's second guest is a slip, and the winning move is offered instead" {
@@ -33,7 +33,7 @@ test "landing the rival's second guest is a slip, and the winning move is offere
   expect review_of(record).better == [some(written_move("Bruno c7"))]
 }
 
-test "a match with no turns has no slips" { expect marked(only(match_a, 0)).is_empty() }
+test "a match with no turns has no slips" { expect slip_turns(only(match_a, 0)).is_empty() }
 
 test "trying every line agrees about the slip in a match" {
   set_time_limit(240s)

@@ -1,5 +1,5 @@
-import ./cases { after_turn, match_a, match_c }
-import ./helpers { random_match, wins_plainly }
+import ./cases { match_a, match_c }
+import ./helpers { after_turn, random_match, wins_plainly }
 
 test "a sure win can take all seven turns" {
   var solver = Solver()

@@ -1,7 +1,7 @@
 // The slips that the page shows once a match is won.
 import test_tabs { BrowserTab, css, wait }
-import ./cases { match_a, match_b, match_c, match_d, only }
-import ./helpers { written_move }
+import ./cases { match_a, match_b, match_c, match_d }
+import ./helpers { only, written_move }
 import ./record { Record }
 import ./visitor { chronicle, marked, open_match, pick, pick_turn, scores, status }
 
