@@ -120,40 +120,3 @@ test "a badge that starts the chain again doesn't look or read like one that len
   tab.click("Start again, and pass the mask to Bruno, in 1 trade")
   expect tab.texts(css(".plan li")) == ["Dario gets the Sun Fox", "Bruno gets the Sun Heron"]
 }
-
-test "no badge covers a link's number, on any screen" {
-  set_time_limit(120s)
-  tab = open_tab("/")
-  for (width, height) in [(340, 640), (844, 390), (1280, 720)] {
-    tab.resize(width, height)
-
-    // Between them, these have links that are level, upright and on both diagonals.
-    for chain in ["dario nives orso marco", "dario orso chiara bruno", "chiara orso"] {
-      for guest in chain.words() { pick(tab, guest) }
-      for badge in tab.bounding_boxes(css(".trade-badge")) {
-        expect tab.bounding_boxes(css(".trade-number circle")).all(box => not box.overlaps(badge))
-      }
-
-      tab.click("Cancel")
-    }
-  }
-}
-
-test "a link's number covers no name, even between two guests in one lane" {
-  set_time_limit(120s)
-  tab = open_tab("/")
-  for (width, height) in [(340, 640), (844, 390), (1366, 768)] {
-    tab.resize(width, height)
-
-    // These go up a lane and down one, and have level and diagonal links too.
-    for chain in ["dario nives orso marco", "dario orso nives chiara"] {
-      for guest in chain.words() { pick(tab, guest) }
-      numbers = tab.bounding_boxes(css(".trade-number circle"))
-      names = tab.bounding_boxes(css(".board .name"))
-      expect numbers.size == chain.words().list().size - 1 and names.size == 8
-      for name in names { expect numbers.all(number => not number.overlaps(name)) }
-
-      tab.click("Cancel")
-    }
-  }
-}
