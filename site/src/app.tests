@@ -84,30 +84,6 @@ test "the match goes on when the browser can't save it" {
   expect chronicle(tab).size == 2
 }
 
-test "the page fits a phone, a tablet and a laptop, and its buttons lie over their guests" {
-  tab = open_tab("/")
-  for (width, height) in [(340, 640), (820, 1180), (1024, 700), (1280, 720)] {
-    tab.resize(width, height)
-    expect not tab.overflows_horizontally(css("html"))
-    (button, piece) =
-      (tab.bounding_box(css("#guest-orso")), tab.bounding_box(css("[data-guest=orso]")))
-    expect button.x < piece.x + piece.width / 2.0 < button.x + button.width
-    expect button.y < piece.y + piece.height / 2.0 < button.y + button.height
-  }
-}
-
-test "on a phone that's held sideways, the whole board is in sight" {
-  tab = open_tab("/")
-  tab.resize(844, 390)
-  for scrolled in [0.0, 2000.0] {
-    tab.scroll_by(css(".board"), 0.0, scrolled)
-    board = tab.bounding_box(css(".board"))
-    expect board.y >= 0.0 and board.y + board.height <= 390.0 and board.height > 350.0
-  }
-
-  expect not tab.overflows_horizontally(css("html"))
-}
-
 // A match between friends that has come to a turn in which the house to move is stuck.
 fn stuck_match() -> Record {
   played_at_random_until(Record { rival: :friend }, it => it.replay().position.allows(:wait))

@@ -1,12 +1,37 @@
-// The page on a phone that's held sideways.
+// How the page is laid out in windows of each size. That a card or a dialog stays in sight is
+// tested with the rest of what it does.
 import random
-import test_tabs { BrowserTab, css, open_blank_tab, wait }
+import test_tabs { BrowserTab, css, open_blank_tab, open_tab, wait }
 import ./cases { gondolier_wins, match_a }
 import ./helpers { only }
 import ./record { Record }
 import ./visitor { chronicle, is_inside, open_match, status, window_box }
 
 with test_tabs
+
+test "the page fits a phone, a tablet and a laptop, and its buttons lie over their guests" {
+  tab = open_tab("/")
+  for (width, height) in [(340, 640), (820, 1180), (1024, 700), (1280, 720)] {
+    tab.resize(width, height)
+    expect not tab.overflows_horizontally(css("html"))
+    (button, piece) =
+      (tab.bounding_box(css("#guest-orso")), tab.bounding_box(css("[data-guest=orso]")))
+    expect button.x < piece.x + piece.width / 2.0 < button.x + button.width
+    expect button.y < piece.y + piece.height / 2.0 < button.y + button.height
+  }
+}
+
+test "on a phone that's held sideways, the whole board is in sight" {
+  tab = open_tab("/")
+  tab.resize(844, 390)
+  for scrolled in [0.0, 2000.0] {
+    tab.scroll_by(css(".board"), 0.0, scrolled)
+    board = tab.bounding_box(css(".board"))
+    expect board.y >= 0.0 and board.y + board.height <= 390.0 and board.height > 350.0
+  }
+
+  expect not tab.overflows_horizontally(css("html"))
+}
 
 // The board is drawn with all of its guests and the ball, so they're in sight if it is.
 fn expect_first_screen(tab: BrowserTab, width: Int, height: Int) {
@@ -17,7 +42,7 @@ fn expect_first_screen(tab: BrowserTab, width: Int, height: Int) {
   expect not tab.overflows_horizontally(css("html"))
 }
 
-test "a first visit shows the whole board and whose move it is, and a trade is made by taps" {
+test "held sideways, a phone first shows the board and whose move it is, and taps make a trade" {
   set_time_limit(120s)
   (width, height) = each((568, 320), (667, 375), (740, 360), (844, 390))
   tab = open_blank_tab()
