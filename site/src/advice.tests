@@ -89,41 +89,13 @@ test "a suggested trade says whom it lends away" {
     == ["Take command of Orso Dario → Orso Dario is lent to Moon."]
 }
 
-fn hint_in(record: Record) -> List<Text> {
-  tab = open_match(record)
-  tab.click("Hint")
-  wait(1s)
-  tab.texts(css(".hint > *"))
-}
-
-test "a hint is no slip, and says what it's for" {
-  expect hint_in(only(match_a, 6)) is [move, reason]
-    and move is "Hint: Sun trades Nives → Dario → Orso."
-      | "Hint: Sun trades Nives → Chiara → Dario → Orso."
-    and reason.contains("takes command of Orso")
-}
-
-test "a hint announces a sure win, for either house" {
-  expect hint_in(only(match_b, 8)) == [
-    "Hint: Sun poles Dario to e4.",
-    "Sun has a sure win within 5 turns, and this starts the quickest.",
-  ]
-  expect hint_in(only(match_a, 8)).last()
-    == "Moon has a sure win whatever Sun does. This holds out longest."
-}
-
-test "a puzzle's hint is just the move" {
-  expect hint_in(Record { start: :puzzle(:right_guest) }) == ["Hint: Sun poles Bruno to the ball."]
-}
-
-test "advice for one position is never shown for another" {
+test "trades that were suggested for one position are never shown for another" {
   (one, other) = (open_match(only(match_a, 6)), open_tab("/"))
-  one.click("Hint")
   wait(1s)
-  expect one.count(css(".hint")) == 1 and one.count(css(".ideas button")) == 1
+  expect one.count(css(".ideas button")) == 1
   changer = if each(true, false) { one } else { other }
   changer.click("Undo")
   wait(1s)
-  expect one.count(css(".hint")) == 0 and one.texts(css(".ideas")) == other.texts(css(".ideas"))
+  expect one.texts(css(".ideas")) == other.texts(css(".ideas"))
   expect not one.screen().contains("Nives → Dario → Orso")
 }

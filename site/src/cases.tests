@@ -28,6 +28,12 @@ pub const match_d = written_match(
   "Dario → Orso → Chiara → Bruno, Marco d3, Bruno d4, Marco c4, Bruno b7, Nives → Orso → Dario, Alba a3, Orso b4, Alba a4, Orso d7, Chiara d2, Marco d6, Nives → Dario, Marco e7",
 )
 
+// Bruno and Marco have landed. Dario is a stroke from the ball, and Sun is to move.
+pub const match_point = written_match(
+  [:lion, :fox, :jester, :heron],
+  "Bruno d4, Marco c4, Bruno f7, Marco a7, Dario e3, Livia f2, Dario e4, Livia f3, Dario e6, Livia f4",
+)
+
 // Each of these is named for what the Gondolier's last turn shows.
 pub const own_guest =
   against_gondolier(:moon, [:heron, :fox, :jester, :lion], "Bruno → Dario → Orso → Nives, Marco c4")

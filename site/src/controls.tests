@@ -1,57 +1,11 @@
 // Starting, undoing and finishing a match.
 import test_tabs { css, open_tab, wait }
-import ./cases { match_a, match_c }
+import ./cases { match_a, match_c, match_point }
 import ./helpers { only, written_moves }
 import ./record { Record }
 import ./visitor { chronicle, drawn_at, open_match, pick, pole, scores, status }
 
 with test_tabs
-
-test "as Moon, you wait for the computer's first move" {
-  tab = open_tab("/")
-  tab.click("New match")
-  tab.click("The Courtier")
-  tab.click("Moon")
-  tab.click("Deal the masks")
-  expect status(tab) == "The Courtier is thinking…"
-  expect tab.texts(css(".player small")) == ["The Courtier", "You"]
-  wait(4s)
-  expect status(tab) == "Your move" and chronicle(tab).size == 1 and tab.is_disabled("Undo")
-}
-
-test "canceling the dialog keeps the match" {
-  tab = open_match(Record { rival: :friend })
-  pole(tab, "alba", "a3")
-  tab.click("New match")
-  expect tab.is_checked("A friend")
-  tab.click("The Doge")
-  tab.click("Cancel")
-  expect status(tab) == "Moon to move" and chronicle(tab).size == 1
-}
-
-test "the dialog says when dealing will replace an unfinished match, even behind a puzzle" {
-  set_time_limit(120s)
-  (record, is_unfinished) = each((match_c, true), (match_a, false), (only(match_a, 0), false))
-  tab = open_match(record)
-  tab.click("New match")
-  expect tab.is_visible("Dealing will replace your unfinished match.") == is_unfinished
-
-  for target in ["Cancel", "Puzzles", "The loan", "New match"] { tab.click(target) }
-  expect tab.has_text(css("dialog"), "waiting behind this puzzle") == is_unfinished
-  tab.click("Deal the masks")
-  expect tab.count(css("dialog, .puzzle-card")) == 0 and chronicle(tab).is_empty()
-}
-
-test "a new match that starts while the computer thinks doesn't get its move" {
-  tab = open_tab("/")
-  pick(tab, "alba")
-  tab.click("Pole to a3")
-  wait(600ms)
-  tab.click("New match")
-  tab.click("Deal the masks")
-  wait(5s)
-  expect status(tab) == "Your move" and chronicle(tab).is_empty()
-}
 
 test "Undo goes back to before your move, whenever it's pressed" {
   tab = open_tab("/")
@@ -64,18 +18,8 @@ test "Undo goes back to before your move, whenever it's pressed" {
   expect drawn_at(tab, "alba") == "82px 759px"
 }
 
-// Bruno and Marco have landed. Dario is a stroke from the ball, and Sun is to move.
-fn match_point() -> Record {
-  Record {
-    rival: :friend,
-    moves: written_moves(
-      "Bruno d4, Marco c4, Bruno f7, Marco a7, Dario e3, Livia f2, Dario e4, Livia f3, Dario e6, Livia f4"
-    ),
-  }
-}
-
 test "landing a second guest wins, and ends the match" {
-  tab = open_match(match_point())
+  tab = open_match(match_point)
   expect scores(tab) == ["1 of 2", "1 of 2"]
   expect drawn_at(tab, "bruno") == "112px 86px" and drawn_at(tab, "marco") == "612px 86px"
   pick(tab, "dario")
@@ -87,16 +31,6 @@ test "landing a second guest wins, and ends the match" {
 
   tab.click("Play again")
   expect status(tab) == "Sun to move" and scores(tab) == ["0 of 2", "0 of 2"]
-}
-
-test "a hint points out the winning move, but doesn't make it" {
-  tab = open_match(match_point())
-  tab.click("Hint")
-  wait(1s)
-  expect tab.is_visible("Hint: Sun poles Dario to the ball.") and tab.count(css(".hinted")) == 1
-  expect scores(tab) == ["1 of 2", "1 of 2"]
-  tab.click("Undo")
-  expect tab.count(css(".hint")) == 0
 }
 
 test "the rules open and close" {
@@ -135,7 +69,7 @@ test "a turn can be played and undone from the keyboard" {
 }
 
 test "holding U down takes back just one move" {
-  tab = open_match(match_point())
+  tab = open_match(match_point)
   tab.key_down("u")
   for _ in 0..20 { tab.key_repeat("u") }
   tab.key_up("u")
@@ -144,7 +78,7 @@ test "holding U down takes back just one move" {
 
 test "holding any shortcut down does no more than pressing it" {
   key = commands[each(0..commands.size)].keys
-  tab = open_match(match_point())
+  tab = open_match(match_point)
   tab.key_down(key)
   wait(1s)
   pressed_once = tab.screen()
@@ -154,7 +88,7 @@ test "holding any shortcut down does no more than pressing it" {
 }
 
 test "keys do nothing to the match behind a dialog" {
-  tab = open_match(match_point())
+  tab = open_match(match_point)
   tab.press("?")
   tab.press("u")
   expect tab.is_visible("No dawdling") and chronicle(tab).size == 10

@@ -7,7 +7,8 @@ import ./moves { legal_moves }
 import ./puzzles { Puzzle }
 import ./record { Record }
 import ./visitor {
-  chronicle, drawn_at, open_match, pick, pole, save_unheard, saved_match, saved_progress, status,
+  chronicle, drawn_at, open_match, pick, players, pole, save_unheard, saved_match, saved_progress,
+  status,
 }
 
 with test_tabs
@@ -35,7 +36,7 @@ test "an old save opens against the rival that it had, with all of its turns" {
   tab = open_tab("/")
   tab.store(:local, "progress", text.replace("LEVEL", name))
   tab.reload()
-  expect tab.texts(css(".player small")) == [title, "You"] and status(tab) == "Your move"
+  expect players(tab) == [title, "You"] and status(tab) == "Your move"
   expect chronicle(tab).size == 3 and chronicle(tab)[1] == "Moon poles Livia to f2."
   tab.click("New match")
   expect tab.is_checked(title) and tab.is_checked("Moon")

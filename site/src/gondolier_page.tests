@@ -4,7 +4,7 @@ import ./cases { gondolier_wins, higher_row, no_move, no_pole, own_guest, rows_d
 import ./helpers { only }
 import ./record { Record }
 import ./visitor {
-  chronicle, make_move, marked, open_match, pick_turn, saved_match, scores, status,
+  chronicle, make_move, marked, open_match, pick_turn, players, saved_match, scores, status,
 }
 
 with test_tabs
@@ -20,24 +20,6 @@ fn play_through(record: Record) -> BrowserTab {
   }
 
   tab
-}
-
-fn players(tab: BrowserTab) -> List<Text> { tab.texts(css(".player small")) }
-
-test "New match lists it first, though a first visit meets the Novice" {
-  tab = open_tab("/")
-  expect players(tab) == ["You", "The Novice"]
-  tab.click("New match")
-  expect tab.texts(css("dialog strong"))[..5]
-    == ["The Gondolier", "The Novice", "The Courtier", "The Doge", "A friend"]
-  expect tab.texts(css("dialog .muted"))[0]
-    == "Rows whoever can get nearest the ball, even your guests."
-  expect tab.is_checked("The Novice")
-
-  for target in ["The Gondolier", "Moon", "Deal the masks"] { tab.click(target) }
-  expect players(tab) == ["The Gondolier", "You"] and status(tab) == "The Gondolier is thinking…"
-  wait(3s)
-  expect status(tab) == "Your move" and chronicle(tab).size == 1
 }
 
 test "it answers by its habit, as either house" {

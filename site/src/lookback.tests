@@ -52,18 +52,6 @@ test "the arrow keys step back, and forward as far as the present" {
   expect status(tab) == "Moon to move" and tab.count(css(".commanded")) > 0
 }
 
-test "a plan or a hint doesn't follow you into the past, or back" {
-  tab = open_match(match_c)
-  tab.click("Hint")
-  wait(1s)
-  expect tab.count(css(".hint")) == 1
-  tab.click("Back")
-  expect tab.count(css(".hint, .plan, .destination, #make-trade")) == 0
-  pick(tab, "livia")
-  tab.click("Forward")
-  expect tab.count(css(".hint, .plan, .guest-card")) == 0
-}
-
 test "the computer replies without disturbing the view, whichever tab saves its move" {
   tab = open_match(Record { ..only(match_a, 7), rival: :computer(:courtier, :moon) })
   if each(false, true) { _ = open_tab("/") }

@@ -1,10 +1,74 @@
-// A warning that turns will be lost is in sight, along with the buttons that answer it.
+// The New match dialog: its choices, and its warning that turns will be lost.
 import random
 import test_tabs { BrowserTab, css, open_tab, wait }
-import ./cases { match_c }
-import ./visitor { chronicle, is_inside, open_match, pole, window_box }
+import ./cases { match_a, match_c }
+import ./helpers { only }
+import ./record { Record }
+import ./visitor { chronicle, is_inside, open_match, pick, players, pole, status, window_box }
 
 with test_tabs
+
+test "New match lists the Gondolier first, though a first visit meets the Novice" {
+  tab = open_tab("/")
+  expect players(tab) == ["You", "The Novice"]
+  tab.click("New match")
+  expect tab.texts(css("dialog strong"))[..5]
+    == ["The Gondolier", "The Novice", "The Courtier", "The Doge", "A friend"]
+  expect tab.texts(css("dialog .muted"))[0]
+    == "Rows whoever can get nearest the ball, even your guests."
+  expect tab.is_checked("The Novice")
+
+  for target in ["The Gondolier", "Moon", "Deal the masks"] { tab.click(target) }
+  expect players(tab) == ["The Gondolier", "You"] and status(tab) == "The Gondolier is thinking…"
+  wait(3s)
+  expect status(tab) == "Your move" and chronicle(tab).size == 1
+}
+
+test "as Moon, you wait for the computer's first move" {
+  tab = open_tab("/")
+  tab.click("New match")
+  tab.click("The Courtier")
+  tab.click("Moon")
+  tab.click("Deal the masks")
+  expect status(tab) == "The Courtier is thinking…"
+  expect players(tab) == ["The Courtier", "You"]
+  wait(4s)
+  expect status(tab) == "Your move" and chronicle(tab).size == 1 and tab.is_disabled("Undo")
+}
+
+test "canceling the dialog keeps the match" {
+  tab = open_match(Record { rival: :friend })
+  pole(tab, "alba", "a3")
+  tab.click("New match")
+  expect tab.is_checked("A friend")
+  tab.click("The Doge")
+  tab.click("Cancel")
+  expect status(tab) == "Moon to move" and chronicle(tab).size == 1
+}
+
+test "a new match that starts while the computer thinks doesn't get its move" {
+  tab = open_tab("/")
+  pick(tab, "alba")
+  tab.click("Pole to a3")
+  wait(600ms)
+  tab.click("New match")
+  tab.click("Deal the masks")
+  wait(5s)
+  expect status(tab) == "Your move" and chronicle(tab).is_empty()
+}
+
+test "the dialog says when dealing will replace an unfinished match, even behind a puzzle" {
+  set_time_limit(120s)
+  (record, is_unfinished) = each((match_c, true), (match_a, false), (only(match_a, 0), false))
+  tab = open_match(record)
+  tab.click("New match")
+  expect tab.is_visible("Dealing will replace your unfinished match.") == is_unfinished
+
+  for target in ["Cancel", "Puzzles", "The loan", "New match"] { tab.click(target) }
+  expect tab.has_text(css("dialog"), "waiting behind this puzzle") == is_unfinished
+  tab.click("Deal the masks")
+  expect tab.count(css("dialog, .puzzle-card")) == 0 and chronicle(tab).is_empty()
+}
 
 // Whether all of it is inside both the window and the dialog, which cuts off what it can't hold.
 fn is_in_sight(tab: BrowserTab, target: Str, width: Int, height: Int) -> Bool {

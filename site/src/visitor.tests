@@ -65,6 +65,7 @@ pub fn pick_turn(tab: BrowserTab, turn: Int) {
 
 pub fn status(tab: BrowserTab) -> Text { tab.texts(css("h2[role=status]")).join("") }
 pub fn chronicle(tab: BrowserTab) -> List<Text> { tab.texts(css(".chronicle li")) }
+pub fn players(tab: BrowserTab) -> List<Text> { tab.texts(css(".player small")) }
 pub fn scores(tab: BrowserTab) -> List<Text> { tab.texts(css(".score")) }
 
 // The turns that are marked as slips, where the first is 1.
