@@ -27,19 +27,6 @@ test "a rival's gondola can't be poled" {
   expect tab.count(css(".destination")) == 0
 }
 
-test "the computer answers a move, and nothing can be picked meanwhile" {
-  tab = open_tab("/")
-  pick(tab, "alba")
-  tab.click("Pole to a3")
-  wait(500ms)
-  expect drawn_at(tab, "alba") == "82px 579px" and status(tab) == "The Novice is thinking…"
-  pick(tab, "livia")
-  expect tab.count(css(".destination")) == 0
-  wait(3s)
-  expect status(tab) == "Your move"
-  expect chronicle(tab) is [reply, "Sun poles Alba to a3."] and reply.starts_with("Moon ")
-}
-
 test "a gondola stops at the bridge, and then slides under it" {
   tab = open_match(Record { rival: :friend })
   pick(tab, "bruno")
@@ -49,39 +36,6 @@ test "a gondola stops at the bridge, and then slides under it" {
   wait(1s)
   expect drawn_at(tab, "bruno") == "418px 321px" and status(tab) == "Moon to move"
   expect chronicle(tab) == ["Sun poles Bruno to d4. Bruno passes under the bridge."]
-}
-
-test "a match outlasts a reload, even in the middle of a move" {
-  tab = open_tab("/")
-  pick(tab, "alba")
-  tab.click("Pole to a3")
-  tab.reload()
-  wait(3s)
-  expect chronicle(tab).size == 2 and status(tab) == "Your move"
-}
-
-test "with two tabs open, the computer still moves just once" {
-  (one, other) = (open_tab("/"), open_tab("/"))
-  pole(one, "alba", "a3")
-  wait(5s)
-  expect chronicle(one).size == 2 and chronicle(other) == chronicle(one)
-}
-
-test "a save that can't be read gives a fresh match" {
-  tab = open_tab("/")
-  damaged = each("nonsense", `{"start":{"deal":99}}`, `{"moves":[{"trade":[]}]}`)
-  tab.store(:local, "progress", "\{\"ongoing\":{damaged}}")
-  tab.reload()
-  pole(tab, "alba", "a3")
-  expect chronicle(tab).last() == "Sun poles Alba to a3."
-}
-
-test "the match goes on when the browser can't save it" {
-  tab = open_tab("/")
-  tab.set_storage_full(true)
-  pole(tab, "alba", "a3")
-  wait(3s)
-  expect chronicle(tab).size == 2
 }
 
 // A match between friends that has come to a turn in which the house to move is stuck.

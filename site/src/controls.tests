@@ -1,7 +1,6 @@
 // Starting, undoing and finishing a match.
 import test_tabs { css, open_tab, wait }
 import ./cases { match_a, match_c, match_point }
-import ./helpers { only, written_moves }
 import ./record { Record }
 import ./visitor { chronicle, drawn_at, open_match, pick, pole, scores, status }
 
