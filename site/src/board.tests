@@ -1,14 +1,39 @@
-// A whole match, played by clicks, with the board read back after every turn.
+// What the board draws, with a whole match that's read back after every turn.
 import random
-import test_tabs { BrowserTab, css }
+import test_tabs { BrowserTab, css, open_tab, wait }
 import ./cast { House }
 import ./helpers { played_at_random }
 import ./position { Position }
 import ./record { Record, Replay }
 import ./setup { opening }
-import ./visitor { drawn_at, make_move, open_match, scores, status }
+import ./visitor { chronicle, drawn_at, make_move, open_match, pick, pole, scores, status }
 
 with test_tabs
+
+test "the canal starts with eight guests, each drawn under one mask" {
+  tab = open_tab("/")
+  expect tab.count(css("[data-guest]")) == 8 and tab.count(css("[data-mask]")) == 8
+  expect drawn_at(tab, "alba") == "82px 759px" and drawn_at(tab, "sun_lion") == "82px 759px"
+  expect drawn_at(tab, "orso") == "418px 669px" and drawn_at(tab, "moon_heron") == "418px 669px"
+  expect status(tab) == "Your move" and scores(tab) == ["0 of 2", "0 of 2"]
+}
+
+test "a gondola stops at the bridge, and then slides under it" {
+  tab = open_match(Record { rival: :friend })
+  pick(tab, "bruno")
+  tab.click("Pole to d4")
+  wait(100ms)
+  expect drawn_at(tab, "bruno") == "418px 489px"
+  wait(1s)
+  expect drawn_at(tab, "bruno") == "418px 321px" and status(tab) == "Moon to move"
+  expect chronicle(tab) == ["Sun poles Bruno to d4. Bruno passes under the bridge."]
+}
+
+test "the wake runs from where the last gondola was to where it came to rest" {
+  tab = open_match(Record { rival: :friend })
+  pole(tab, "bruno", "d4")
+  expect tab.attribute(css(".wake path"), "d") == "M194 689L418 509V341"
+}
 
 fn expect_shown(tab: BrowserTab, position: Position) {
   expect tab.count(css("[data-mask]")) == 8

@@ -1,4 +1,4 @@
-import test_tabs { wait }
+import test_tabs { open_tab, wait }
 import ./helpers { written_move }
 import ./record { Record }
 import ./visitor { chronicle, open_match, pole }
@@ -27,4 +27,11 @@ test "a tab that may not make a sound yet doesn't save up its notes"
   tab = open_match(Record { moves: [written_move("Alba a3")] })
   wait(3s)
   expect chronicle(tab).size == 2 and heard().is_empty()
+}
+
+test "turning the sound off is remembered" with test_tabs {
+  tab = open_tab("/")
+  tab.click("Sound on")
+  tab.reload()
+  expect tab.is_visible("Sound off")
 }

@@ -1,5 +1,5 @@
 import test_tabs { BrowserTab, css, wait }
-import ./cases { match_a, match_b, match_d }
+import ./cases { match_a, match_b, match_d, match_point }
 import ./helpers { only, played_at_random_until, written_move }
 import ./record { Record }
 import ./slips
@@ -12,6 +12,19 @@ fn land_dario(tab: BrowserTab) {
   pick(tab, "dario")
   tab.click("Land at e7: Sun scores")
   wait(2s)
+}
+
+test "landing a second guest wins, and ends the match" {
+  tab = open_match(match_point)
+  expect scores(tab) == ["1 of 2", "1 of 2"]
+  expect drawn_at(tab, "bruno") == "112px 86px" and drawn_at(tab, "marco") == "612px 86px"
+  land_dario(tab)
+  expect status(tab) == "Sun wins!" and scores(tab) == ["2 of 2", "1 of 2"]
+  expect tab.is_visible("Bruno and Dario open the ball for Sun.") and tab.is_disabled("Hint")
+  expect drawn_at(tab, "dario") == "224px 86px" and tab.count(css(".commanded")) == 0
+
+  tab.click("Play again")
+  expect status(tab) == "Sun to move" and scores(tab) == ["0 of 2", "0 of 2"]
 }
 
 test "the finale is in sight, and covers none of the board" {

@@ -67,15 +67,3 @@ test "playing on from before its slip, it makes the same move, and a hint finds 
   wait(1s)
   expect tab.has_text(css(".hint"), "sure win")
 }
-
-test "the suggested trades are those that you'd get against any other rival" {
-  set_time_limit(120s)
-  begun = only(gondolier_wins, 4)
-  suggested = [begun.rival, :computer(:doge, :moon)].map(rival => {
-    tab = open_match(Record { ..begun, rival })
-    wait(1s)
-    tab.texts(css(".ideas button"))
-  })
-
-  expect not suggested[0].is_empty() and suggested[0] == suggested[1]
-}

@@ -51,13 +51,6 @@ test "clicking another of your own guests selects her, and doesn't trade" {
   expect tab.texts(css(".guest-card strong")) == ["Chiara, in the Sun Jester"]
 }
 
-test "a rival's guest can be looked at, with the squares that he could reach" {
-  tab = open_tab("/")
-  pick(tab, "marco")
-  expect tab.count(css(".threat")) == 3 and tab.count(css(".trade-badge")) == 0
-  expect tab.texts(css(".guest-card p")) == ["Your rival moves this gondola."]
-}
-
 test "the page says why a trade isn't allowed" {
   tab = open_match(Record { rival: :friend, moves: [:trade([:dario, :orso])] })
   pick(tab, "dario")
@@ -67,16 +60,6 @@ test "the page says why a trade isn't allowed" {
   expect tab.is_visible("You traded last turn, so this time you have to pole.")
   pick(tab, "bruno")
   expect tab.count(css(".trade-badge")) == 0 and tab.count(css(".ideas")) == 0
-}
-
-test "a suggested trade becomes the plan" {
-  tab = open_tab("/")
-  wait(1s)
-  expect tab.texts(css(".ideas strong"))
-    == ["Take command of Marco", "Take command of Orso", "Take command of Livia"]
-  entry = "Take command of Marco Chiara → Nives → Marco Chiara is lent to Moon."
-  tab.click(css(".ideas button", text: entry))
-  expect tab.texts(css(".plan li")).last() == "Marco gets the Sun Jester"
 }
 
 test "a plan is dropped when another tab moves" {

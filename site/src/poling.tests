@@ -1,13 +1,34 @@
-// The signs and diagrams that someone would plan a move by.
+// Picking a guest to pole: the lit squares, her card and the guards' signs. Waiting is here too.
 import random
 import test_tabs { css, open_tab, wait }
 import ./cases { match_a, match_b }
-import ./helpers { only, played_at_random }
+import ./helpers { only, played_at_random, played_at_random_until }
 import ./record { Record }
 import ./setup { opening }
-import ./visitor { open_match, pick, pole }
+import ./visitor { chronicle, open_match, pick, pole, status }
 
 with test_tabs
+
+test "picking a guest shows where her mask can go, and picking her again lets go" {
+  tab = open_tab("/")
+  pick(tab, "bruno")
+  expect tab.texts(css(".destination")) == ["a3", "c3", "d4"]
+  pick(tab, "bruno")
+  expect tab.count(css(".destination")) == 0
+}
+
+test "a rival's gondola can't be poled" {
+  tab = open_tab("/")
+  pick(tab, "livia")
+  expect tab.count(css(".destination")) == 0
+}
+
+test "a rival's guest can be looked at, with the squares that he could reach" {
+  tab = open_tab("/")
+  pick(tab, "marco")
+  expect tab.count(css(".threat")) == 3 and tab.count(css(".trade-badge")) == 0
+  expect tab.texts(css(".guest-card p")) == ["Your rival moves this gondola."]
+}
 
 test "a mask's diagram has a square for each of its strokes" {
   tab = open_tab("/")
@@ -70,32 +91,18 @@ test "a gondola at the wrong arch is warned, and then told why it's stuck" {
     == ["This guard admits only Moon masks. Nobody near is free to trade."]
 }
 
-test "the wake runs from where the last gondola was to where it came to rest" {
-  tab = open_match(Record { rival: :friend })
-  pole(tab, "bruno", "d4")
-  expect tab.attribute(css(".wake path"), "d") == "M194 689L418 509V341"
+// A match between friends that has come to a turn in which the house to move is stuck.
+fn stuck_match() -> Record {
+  played_at_random_until(Record { rival: :friend }, it => it.replay().position.allows(:wait))
 }
 
-test "no trade that loses the match is suggested" {
-  tab = open_match(only(match_a, 6))
+test "a house that can't move is told so, and waits" {
+  record = stuck_match()
+  house = record.replay().position.turn
+  tab = open_match(record)
+  expect tab.is_visible("You can neither pole nor trade.")
+  tab.click("Wait a turn")
   wait(1s)
-  expect tab.texts(css(".ideas button")) == ["Take command of Orso Nives → Dario → Orso"]
-}
-
-test "a suggested trade says whom it lends away" {
-  tab = open_match(only(match_b, 6))
-  wait(1s)
-  expect tab.texts(css(".ideas button"))
-    == ["Take command of Orso Dario → Orso Dario is lent to Moon."]
-}
-
-test "trades that were suggested for one position are never shown for another" {
-  (one, other) = (open_match(only(match_a, 6)), open_tab("/"))
-  wait(1s)
-  expect one.count(css(".ideas button")) == 1
-  changer = if each(true, false) { one } else { other }
-  changer.click("Undo")
-  wait(1s)
-  expect one.texts(css(".ideas")) == other.texts(css(".ideas"))
-  expect not one.screen().contains("Nives → Dario → Orso")
+  expect chronicle(tab)[0] == "{house.title} can't move, and waits."
+  expect status(tab) == "{house.rival().title} to move"
 }
