@@ -1,8 +1,8 @@
 // Undo, and the keys.
 import test_tabs { css, open_tab, wait }
-import ./cases { match_a, match_c, match_point }
+import ./cases { match_point }
 import ./record { Record }
-import ./visitor { chronicle, drawn_at, open_match, pick, pole, scores, status }
+import ./visitor { chronicle, drawn_at, open_match, pick, status }
 
 with test_tabs
 

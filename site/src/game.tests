@@ -1,13 +1,10 @@
 // The computer's part in a match on the page. Which move it chooses is tested in opponent.tests.
-import test_tabs { BrowserTab, css, open_tab, wait }
+import test_tabs { css, open_tab, wait }
 import ./cast { House }
-import ./helpers { played_at_random_until, written_move, written_moves }
+import ./helpers { played_at_random_until }
 import ./moves { legal_moves }
 import ./record { Record }
-import ./visitor {
-  chronicle, drawn_at, open_match, pick, players, pole, save_unheard, saved_match, saved_progress,
-  status,
-}
+import ./visitor { chronicle, drawn_at, open_match, pick, saved_match, status }
 
 with test_tabs
 

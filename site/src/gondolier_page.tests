@@ -1,5 +1,5 @@
 // Playing against the Gondolier on the page.
-import test_tabs { BrowserTab, css, open_tab, wait }
+import test_tabs { BrowserTab, css, wait }
 import ./cases { gondolier_wins, higher_row, no_move, no_pole, own_guest, rows_dario }
 import ./helpers { only }
 import ./record { Record }

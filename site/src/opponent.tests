@@ -1,7 +1,7 @@
 import ./cast { House }
 import ./helpers { random_match, written_move, written_moves }
 import ./moves { legal_moves }
-import ./setup { opening, square_named, written }
+import ./setup { opening, written }
 
 // Alba is at the ball, and Bruno is a stroke from it in a Moon mask. Moon has one other gondola.
 fn lion_could_land_bruno(livia_square: Str) -> Position {

@@ -1,5 +1,5 @@
 // Playing on from an earlier turn.
-import test_tabs { BrowserTab, css, open_tab, wait }
+import test_tabs { css, open_tab, wait }
 import ./cases { match_a, match_c }
 import ./helpers { only }
 import ./record { Record }

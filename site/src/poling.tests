@@ -1,7 +1,7 @@
 // Picking a guest to pole: the lit squares, her card and the guards' signs. Waiting is here too.
 import random
 import test_tabs { css, open_tab, wait }
-import ./cases { match_a, match_b }
+import ./cases
 import ./helpers { only, played_at_random, played_at_random_until }
 import ./record { Record }
 import ./setup { opening }

@@ -1,5 +1,5 @@
 import ./helpers { written_move }
-import ./setup { opening, square_named, written }
+import ./setup { opening, written }
 
 fn where_is(position: Position, guest: Guest) -> Text { position.square_of(guest).title() }
 

@@ -1,6 +1,6 @@
 import ./helpers { random_match, written_move }
 import ./moves { legal_moves }
-import ./setup { opening, square_named }
+import ./setup { opening }
 
 fn cues(before: Position, move: Move) -> List<Cue> {
   scenes = [Scene(before)] + scenes_of(before, move)

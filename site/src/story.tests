@@ -1,5 +1,5 @@
 import ./helpers { written_move }
-import ./setup { opening, square_named, written }
+import ./setup { opening, written }
 
 test "a plain pole has nothing more to tell" {
   expect tell(opening(0), written_move("Alba a3")) == "Sun poles Alba to a3."

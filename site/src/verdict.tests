@@ -3,7 +3,7 @@ import test_tabs { BrowserTab, css, wait }
 import ./cases { match_a, match_b, match_c, match_d }
 import ./helpers { only, written_move }
 import ./record { Record }
-import ./visitor { chronicle, marked, open_match, pick, pick_turn, scores, status }
+import ./visitor { marked, open_match, pick, pick_turn, scores, status }
 
 with test_tabs
 
