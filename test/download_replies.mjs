@@ -1,5 +1,6 @@
 #!/usr/bin/env node
-// The page goes on thinking, whatever becomes of the download of its worker's script.
+// The computer replies, whatever becomes of the download of the worker's script. These tests and
+// those in download_advice.mjs wait in real time, and would take about a minute as one script.
 import assert from "node:assert/strict";
 import { test } from "node:test";
 import { setTimeout as sleep } from "node:timers/promises";
@@ -21,6 +22,24 @@ test("each rival makes the same one move, whether the download comes, fails or s
   assert(usual.every((turns) => turns.length === 2));
   assert.deepEqual(await played(fails), usual);
   assert.deepEqual(await played(stalls), usual);
+});
+
+test("the Gondolier doesn't wait for a stalled download, nor play twice when it comes", async (t) => {
+  const held = Promise.withResolvers();
+  const tab = await open(t, match(lionHeronJesterFox, "gondolier", []), () => held.promise);
+  for (const guest of ["dario", "orso", "marco"]) await tab.click(`#guest-${guest}`);
+  await tab.click("#make-trade");
+  await tab.waitFor(turn(2), 7);
+  await pole(tab, "alba", "a2");
+  await tab.waitFor("[data-guest=dario].indoors", 2);
+
+  held.resolve(true);
+  await sleep(2000);
+  const turns = await tab.texts(".chronicle li");
+  assert.equal(turns.length, 4);
+  assert.match(turns[2], /^Moon poles Dario to a4\./);
+  assert.match(turns[0], /^Moon poles Dario to the ball\./);
+  assert.deepEqual(await tab.texts("h2[role=status]"), ["Your move"]);
 });
 
 test("the five seconds don't start again when the work that began them is dropped", async (t) => {
@@ -46,24 +65,4 @@ test("the computer moves even if it's a later worker's download that stalls", as
   await sleep(50);
   await pole(tab, "alba", "a2");
   await tab.waitFor(turn(2), 20);
-});
-
-test("one slow download serves all the work that's waiting for it", async (t) => {
-  let downloads = 0;
-  const tab = await open(t, match(0, "novice", []), () => sleep(3000, ++downloads));
-  await tab.click(hintButton);
-  await tab.waitFor(".hint", 10);
-  await tab.waitFor(".ideas", 2);
-  assert.deepEqual(await tab.texts(".hint p"), ["Hint: Sun trades Chiara → Nives → Marco."]);
-  assert.equal(downloads, 1);
-});
-
-test("with no worker, Escape calls off a puzzle's hint while the page is busy finding it", async (t) => {
-  const tab = await open(t, { attempt: { start: { puzzle: "lions_share" } } }, fails);
-  await tab.slowDown(4);
-  await Promise.all([tab.press("h"), sleep(200).then(() => tab.press("Escape"))]);
-  await sleep(1000);
-  assert.deepEqual(await tab.texts(".hint"), []);
-  await tab.press("h");
-  await tab.waitFor(".hint", 20);
 });

@@ -1,36 +1,17 @@
 #!/usr/bin/env node
-// Replies, slips and advice come in time while the worker's script is held back.
+// Hints, suggested trades and slips come, whatever becomes of the download of the worker's script.
+// The computer's replies are in download_replies.mjs, so that the two can wait side by side.
 import assert from "node:assert/strict";
 import { test } from "node:test";
 import { setTimeout as sleep } from "node:timers/promises";
 import { open } from "./support/browser.mjs";
-import {
-  hintButton, jesterFoxLionHeron, lionHeronJesterFox, match, pole, stalls, turn,
-} from "./support/visitor.mjs";
+import { fails, hintButton, jesterFoxLionHeron, match, stalls, turn } from "./support/visitor.mjs";
 
 const wonByMoon = [
   ...["dario chiara nives marco", "orso b3", "bruno d4", "livia marco nives dario", "bruno f7"],
   ...["marco c4", "nives dario", "marco e7", "dario c3", "orso b4", "livia f2", "orso b6"],
   ...["livia d3", "orso d7"],
 ];
-
-test("the Gondolier doesn't wait for a stalled download, nor play twice when it comes", async (t) => {
-  const held = Promise.withResolvers();
-  const tab = await open(t, match(lionHeronJesterFox, "gondolier", []), () => held.promise);
-  for (const guest of ["dario", "orso", "marco"]) await tab.click(`#guest-${guest}`);
-  await tab.click("#make-trade");
-  await tab.waitFor(turn(2), 7);
-  await pole(tab, "alba", "a2");
-  await tab.waitFor("[data-guest=dario].indoors", 2);
-
-  held.resolve(true);
-  await sleep(2000);
-  const turns = await tab.texts(".chronicle li");
-  assert.equal(turns.length, 4);
-  assert.match(turns[2], /^Moon poles Dario to a4\./);
-  assert.match(turns[0], /^Moon poles Dario to the ball\./);
-  assert.deepEqual(await tab.texts("h2[role=status]"), ["Your move"]);
-});
 
 test("a finished match is judged while the download stalls", async (t) => {
   const tab = await open(t, match(jesterFoxLionHeron, "friend", wonByMoon), stalls);
@@ -45,4 +26,24 @@ test("trades are suggested and a hint comes while the download stalls", async (t
   await tab.click(hintButton);
   await tab.waitFor(".hint", 4);
   assert.match((await tab.texts(".hint p"))[0], /trades Nives → (Chiara → )?Dario → Orso\.$/);
+});
+
+test("one slow download serves all the work that's waiting for it", async (t) => {
+  let downloads = 0;
+  const tab = await open(t, match(0, "novice", []), () => sleep(3000, ++downloads));
+  await tab.click(hintButton);
+  await tab.waitFor(".hint", 10);
+  await tab.waitFor(".ideas", 2);
+  assert.deepEqual(await tab.texts(".hint p"), ["Hint: Sun trades Chiara → Nives → Marco."]);
+  assert.equal(downloads, 1);
+});
+
+test("with no worker, Escape calls off a puzzle's hint while the page is busy finding it", async (t) => {
+  const tab = await open(t, { attempt: { start: { puzzle: "lions_share" } } }, fails);
+  await tab.slowDown(4);
+  await Promise.all([tab.press("h"), sleep(200).then(() => tab.press("Escape"))]);
+  await sleep(1000);
+  assert.deepEqual(await tab.texts(".hint"), []);
+  await tab.press("h");
+  await tab.waitFor(".hint", 20);
 });
