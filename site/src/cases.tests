@@ -34,6 +34,24 @@ pub const match_point = written_match(
   "Bruno d4, Marco c4, Bruno f7, Marco a7, Dario e3, Livia f2, Dario e4, Livia f3, Dario e6, Livia f4",
 )
 
+// Sun could land Bruno. Orso waits at the bridge, as Bruno is on the far side of his arch.
+pub const blocked_arch = written_match(
+  [:jester, :fox, :lion, :heron],
+  "Bruno d4, Nives → Marco → Orso → Chiara, Orso d4, Marco e3",
+)
+
+// Sun could win in turn 11, but lands Moon's second guest. Turns 7, 9, 10 and 11 are slips.
+pub const win_thrown_away = written_match(
+  [:jester, :fox, :lion, :heron],
+  "Bruno d4, Marco c4, Chiara → Nives → Orso → Dario, Marco e7, Bruno e6, Nives f2, Dario → Chiara → Orso, Dario c4, Orso d4, Dario c7, Orso d7",
+)
+
+// Moon's only moves are Dario c7 and Dario e7, and either one wins the match for Sun.
+pub const forced_handover = written_match(
+  [:lion, :fox, :jester, :heron],
+  "Chiara → Bruno → Dario → Orso, Livia → Marco, Bruno d3, Marco e4, Bruno f4, Dario e3, Orso → Nives → Chiara, Dario c4, Alba a3, Dario e6, Bruno d6, Orso e3, Bruno f7, Orso → Marco, Nives e2",
+)
+
 // Each of these is named for what the Gondolier's last turn shows.
 pub const own_guest =
   against_gondolier(:moon, [:heron, :fox, :jester, :lion], "Bruno → Dario → Orso → Nives, Marco c4")
@@ -83,8 +101,17 @@ fn written_match(figures: [Figure], moves: Str) -> Record {
   panic("no deal has those figures")
 }
 
-test "every move of the four matches is legal" {
-  for record in [match_a, match_b, match_c, match_d] {
+test "every move of these matches is legal" {
+  for record in [
+    match_a,
+    match_b,
+    match_c,
+    match_d,
+    match_point,
+    blocked_arch,
+    win_thrown_away,
+    forced_handover,
+  ] {
     expect record.replay().turns.size == record.moves.size
   }
 }

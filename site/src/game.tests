@@ -1,7 +1,8 @@
 // The computer's part in a match on the page. Which move it chooses is tested in opponent.tests.
 import test_tabs { css, open_tab, wait }
+import ./cases { forced_handover }
 import ./cast { House }
-import ./helpers { played_at_random_until }
+import ./helpers { played_at_random_until, written_moves }
 import ./moves { legal_moves }
 import ./record { Record }
 import ./visitor { chronicle, drawn_at, open_match, pick, saved_match, status }
@@ -53,4 +54,14 @@ test "on the page, the computer doesn't land your winning guest while it has ano
   wait(3s)
   replayed = saved_match(tab).replay()
   expect replayed.turns.size == kept.moves.size + 1 and replayed.position.winner() != House.sun
+}
+
+test "when every move hands you the match, each rival makes the same one" {
+  level = each(Level.gondolier, :novice, :courtier, :doge)
+  expect legal_moves(forced_handover.replay().position) == written_moves("Dario c7, Dario e7")
+  tab = open_match(Record { ..forced_handover, rival: :computer(level, :moon) })
+  wait(3s)
+  expect saved_match(tab).moves == forced_handover.moves + written_moves("Dario c7")
+  expect tab.texts(css(".finale > :is(h2, p)"))
+    == ["You win!", "Bruno and Dario open the ball for Sun."]
 }

@@ -1,7 +1,7 @@
 // Hints on the page. Which move a hint gives, and why, is tested in hints.tests.
 import random
 import test_tabs { BrowserTab, css, open_tab, wait }
-import ./cases { match_a, match_b, match_c, match_point }
+import ./cases { match_a, match_b, match_c, match_point, win_thrown_away }
 import ./cast { Guest }
 import ./helpers { only }
 import ./record { Record }
@@ -40,6 +40,11 @@ test "a hint announces a sure win, for either house" {
   ]
   expect hint_in(only(match_a, 8)).last()
     == "Moon has a sure win whatever Sun does. This holds out longest."
+}
+
+test "a hint says when its move wins the match" {
+  expect hint_in(only(win_thrown_away, 10))
+    == ["Hint: Sun poles Bruno to the ball.", "Sun has a sure win: this move wins the match."]
 }
 
 test "a puzzle's hint is just the move" {

@@ -1,11 +1,11 @@
 // Picking a guest to pole: the lit squares, her card and the guards' signs. Waiting is here too.
 import random
 import test_tabs { css, open_tab, wait }
-import ./cases
-import ./helpers { only, played_at_random, played_at_random_until }
+import ./cases { blocked_arch }
+import ./helpers { only, played_at_random, played_at_random_until, written_move }
 import ./record { Record }
 import ./setup { opening }
-import ./visitor { chronicle, open_match, pick, pole, status }
+import ./visitor { chronicle, make_move, open_match, pick, players, pole, status }
 
 with test_tabs
 
@@ -89,6 +89,24 @@ test "a gondola at the wrong arch is warned, and then told why it's stuck" {
   pick(tab, "alba")
   expect tab.texts(css(".guest-card p"))
     == ["This guard admits only Moon masks. Nobody near is free to trade."]
+}
+
+test "a gondola that's hemmed in has no lit square, and its card says so" {
+  tab = open_tab("/")
+  pick(tab, "chiara")
+  expect tab.count(css(".destination")) == 0
+  expect tab.texts(css(".guest-card p"))
+    == ["This gondola is hemmed in. Pick a pink badge to plan a trade."]
+}
+
+test "a gondola at a blocked arch is told so, and passes once the far side is clear" {
+  tab = open_match(blocked_arch)
+  expect players(tab) == ["First player", "Second player"]
+  pick(tab, "orso")
+  expect tab.has_text(css(".guest-card"), "The far side of the arch is blocked.")
+  make_move(tab, written_move("Bruno f7"))
+  expect chronicle(tab)[0]
+    == "Sun poles Bruno to the ball. Orso passes under the bridge. Bruno scores for Sun!"
 }
 
 // A match between friends that has come to a turn in which the house to move is stuck.

@@ -1,5 +1,6 @@
 import test_tabs { BrowserTab, css, open_tab, wait }
-import ./visitor { chronicle, pick, pole, scores, status }
+import ./cases { blocked_arch }
+import ./visitor { chronicle, open_match, pick, pole, scores, status }
 
 with test_tabs
 
@@ -44,7 +45,7 @@ fn solved_count(tab: BrowserTab) -> Int {
   count
 }
 
-test "a puzzle ends when its turns run out" {
+test "a puzzle ends when its turns run out, and Undo gives the last one back" {
   tab = open_tab("/")
   open_puzzle(tab, "The right guest")
   expect tab.is_visible("Win in 1 turn · 1 left")
@@ -52,6 +53,10 @@ test "a puzzle ends when its turns run out" {
   wait(5s)
   expect status(tab) == "Out of turns" and tab.is_visible("Win in 1 turn · 0 left")
   expect tab.count(css(".commanded")) == 0
+  expect tab.texts(css(".finale > :is(h2, p)"))
+    == ["Out of turns", "Moon held out. There's a quicker way."]
+  tab.click("Undo")
+  expect status(tab) == "Your move" and tab.is_visible("Win in 1 turn · 1 left")
 }
 
 test "a lent guest passes the guard, and the rival is forced to land her" {
@@ -93,4 +98,29 @@ test "solving a puzzle keeps the match, and playing matches keeps the puzzle sol
   for button in ["Undo", "New match", "Deal the masks"] { tab.click(button) }
   tab.reload()
   expect chronicle(tab).is_empty() and solved_count(tab) == 1
+}
+
+fn follow_hint(tab: BrowserTab) {
+  tab.click("Hint")
+  wait(1s)
+  tab.click(css(".hinted, #make-trade"))
+  wait(5s)
+}
+
+test "the last puzzle stays solved after Undo, and leads back to the match" {
+  set_time_limit(120s)
+  tab = open_match(blocked_arch)
+  before = chronicle(tab)
+  tab.press("p")
+  tab.click("The last dance")
+  for _ in 0..4 { follow_hint(tab) }
+  expect status(tab) == "Solved!" and tab.texts(css(".finale .row")) == ["Play a match"]
+
+  tab.click("Undo")
+  expect tab.is_visible("Win in 4 turns · 1 left") and solved_count(tab) == 1
+  follow_hint(tab)
+  tab.click("Play a match")
+  expect chronicle(tab) == before and before.size == 4 and status(tab) == "Sun to move"
+  tab.click("Puzzles")
+  expect tab.has_text(css("dialog"), "You've solved 1 of 7")
 }

@@ -1,9 +1,9 @@
 // The slips that the page shows once a match is won.
 import test_tabs { BrowserTab, css, wait }
-import ./cases { match_a, match_b, match_c, match_d }
+import ./cases { match_a, match_b, match_c, match_d, win_thrown_away }
 import ./helpers { only, written_move }
 import ./record { Record }
-import ./visitor { marked, open_match, pick, pick_turn, scores, status }
+import ./visitor { make_move, marked, open_match, pick, pick_turn, scores, status }
 
 with test_tabs
 
@@ -53,6 +53,18 @@ test "a pole that's a slip is drawn from its gondola to its square" {
   expect tab.texts(css(".slip-note li"))[0]
     == "The slip: Moon poles Marco to the ball. That left Sun with a sure win."
   expect tab.attribute(css(".arrow.slip .shaft"), "points") == "306,321 530,160"
+}
+
+test "a slip that makes the rival the winner says so, with the winning move that was missed" {
+  tab = open_match(only(win_thrown_away, 10))
+  make_move(tab, written_move("Orso d7"))
+  expect status(tab) == "Moon wins!" and marked(tab) == [7, 9, 10, 11]
+  tab.click("See where it turned")
+  expect status(tab) == "After turn 10 of 11"
+  expect tab.texts(css(".slip-note li")) == [
+    "The slip: Sun poles Orso to the ball. That made Moon the winner.",
+    "Instead: Sun poles Bruno to the ball.",
+  ]
 }
 
 test "no turn of a puzzle is marked, even one that throws it away" {

@@ -1,13 +1,61 @@
 // How the page is laid out in windows of each size. That a card or a dialog stays in sight is
 // tested with the rest of what it does.
 import random
-import test_tabs { BrowserTab, css, open_blank_tab, open_tab, wait }
-import ./cases { gondolier_wins, match_a }
+import test_tabs { BoundingBox, BrowserTab, css, open_blank_tab, open_tab, wait }
+import ./cases { blocked_arch, gondolier_wins, match_a }
 import ./helpers { only }
 import ./record { Record }
 import ./visitor { chronicle, is_inside, open_match, status, window_box }
 
 with test_tabs
+
+type Side = above | left | right
+
+// A window at the edge of a layout, where its menu is, and whether it shows the menu's icons and
+// the line that tells the latest turn.
+const edges: List<(Int, Int, Side, Bool, Bool)> = [
+  (567, 320, :above, true, true),
+  (568, 481, :above, true, true),
+  (759, 481, :above, true, true),
+  (1180, 1300, :above, true, true),
+  (568, 480, :right, false, true),
+  (759, 480, :right, false, true),
+  (760, 481, :right, true, true),
+  (1179, 700, :right, true, true),
+  (1180, 700, :left, true, false),
+]
+
+fn side_of(part: BoundingBox, board: BoundingBox) -> Side? {
+  if part.x + part.width <= board.x { return Side.left }
+  if part.x >= board.x + board.width { return Side.right }
+  if part.y + part.height <= board.y { Side.above } else { none }
+}
+
+test "each layout begins and ends at its own size" {
+  set_time_limit(120s)
+  tab = open_match(only(blocked_arch, 2))
+  for (width, height, side, has_icons, has_latest_turn) in edges {
+    tab.resize(width, height)
+    board = tab.bounding_box(css(".board"))
+    expect side_of(tab.bounding_box(css("nav")), board) == side
+    expect tab.is_visible(css("nav button:first-child svg")) == has_icons
+    expect tab.is_visible(css(".latest")) == has_latest_turn
+  }
+}
+
+test "a plan and its hint come before the headline just when they're below the board" {
+  set_time_limit(120s)
+  tab = open_tab("/")
+  tab.click("Hint")
+  wait(1s)
+  for (width, height, side, _, _) in edges {
+    tab.resize(width, height)
+    headline = tab.bounding_box(css(".headline"))
+    for part in [".hint", ".plan"] {
+      expect (tab.bounding_box(css(part)).y < headline.y) == (side == :above)
+    }
+  }
+}
 
 test "the page fits a phone, a tablet and a laptop, and its buttons lie over their guests" {
   tab = open_tab("/")
