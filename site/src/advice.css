@@ -22,11 +22,6 @@ b { color: var(--bright) }
 .confirm-trade button { padding-inline: 0.5rem }
 .plan ul { display: grid; gap: 0.3rem; margin: 0; padding: 0 }
 
-/* When it's below the board, the plan comes first, next to its chain, with any hint that made it. */
-@media (max-width: 567px), (max-width: 759px) and (min-height: 481px), (orientation: portrait) {
-  .plan, .hint:has(~ .plan) { order: -1 }
-}
-
 section { display: grid; gap: 0.4rem }
 .masks { margin-top: auto; padding-top: 0.5rem }
 

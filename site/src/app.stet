@@ -4,6 +4,7 @@ import ./board { Board }
 import ./controls { Dialogs, MainMenu, TurnTools }
 import ./finale { Finale }
 import ./game
+import ./layout
 import ./lookback
 import ./lookback_views { LookCard, Steps }
 import ./speaker { BrowserSpeaker, Speaker }
@@ -12,7 +13,11 @@ import ./status { Chronicle, LatestTurn, Scoreboard }
 with Speaker = BrowserSpeaker {}
 
 view Page() {
-  <main class="dark" on.keydown={controls.press(event)}>
+  <main
+    class="dark"
+    style.--board-shape="{layout.width} / {layout.height}"
+    on.keydown={controls.press(event)}
+  >
     <header>
       <h1>"Masks " <em>"between"</em> " Gondolas"</h1>
       <p>"The mask decides who commands. The face decides who scores."</p>

@@ -19,11 +19,3 @@ form { min-height: 0 }
 }
 
 h2 { margin-block: 0 -0.5rem }
-
-/* In a low window, the choices need all the room that can be spared. */
-@media (max-height: 480px) {
-  .new-match { padding-block: 0.75rem }
-  form { gap: 0.75rem }
-  .warning { margin: 0; padding-block: 0.4rem }
-  footer { padding-top: 0; border: none }
-}

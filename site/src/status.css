@@ -19,15 +19,7 @@
 .player small { grid-column: span 2; color: var(--faded); white-space: nowrap }
 .score { margin-inline-start: auto; font: 700 1.05rem var(--font-heading); white-space: nowrap }
 
-/* Beside the board on a small phone, the houses still share a row. */
-@media (568px <= width < 760px) and (max-height: 480px) {
-  .scoreboard { grid-template-columns: 1fr 1fr }
-  .player { column-gap: 0.3rem; padding-inline: 0.4rem }
-  .player svg { width: 1.2rem }
-}
-
 .latest { color: var(--faded); font-size: 0.875rem }
-@media (min-width: 1180px) and (orientation: landscape) { .latest { display: none } }
 
 .chronicle { display: flex; flex-direction: column; gap: 0.5rem; min-height: 0 }
 .chronicle p { color: var(--faded); font-size: 0.875rem }
