@@ -9,6 +9,7 @@
   --edge: #2c3663;
   --ivory: #f7efdc;
   --faded: #aeb5d6;
+  --gold: #ffc53d;
   --ribbon: #ff8fb1;
   --slip: #ff6b6b;
   --better: #7ee2a8;
@@ -20,7 +21,7 @@ body {
 }
 
 /* Anything that belongs to a house takes its colors from one of these. */
-.sun { --light: #ffe9a8; --bright: #ffc53d; --cloth: #ee8a1f; --deep: #7d3a0c }
+.sun { --light: #ffe9a8; --bright: var(--gold); --cloth: #ee8a1f; --deep: #7d3a0c }
 .moon { --light: #f0f4ff; --bright: #a9c2ff; --cloth: #5f78f0; --deep: #262c86 }
 
 @media (prefers-reduced-motion: reduce) {

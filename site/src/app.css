@@ -32,7 +32,7 @@ header { grid-area: header; display: grid; gap: 0.6rem }
 .past { grid-area: past; display: grid; min-height: 0; max-height: 20rem; padding-top: 0.5rem }
 
 h1 { color: var(--ivory); font-size: 1.5rem; line-height: 1.05; text-align: center }
-h1 em { color: #ffc53d; font-weight: 400 }
+h1 em { color: var(--gold); font-weight: 400 }
 header > p { display: none; color: var(--faded); font: italic 1rem/1.35 var(--font-heading) }
 .headline { display: flex; align-items: center; justify-content: space-between; gap: 0.5rem; min-height: 2.6rem }
 .headline h2 { color: var(--ivory); font-size: 1.25rem; line-height: 1 }

@@ -1,6 +1,6 @@
 .rules { width: min(38rem, 100vw - 1.5rem); max-width: none; font-size: 0.92rem }
 h2 { outline: none }
-h3 { margin: 1.1rem 0 0; color: #ffc53d; font-size: 1.1rem }
+h3 { margin: 1.1rem 0 0; color: var(--gold); font-size: 1.1rem }
 p { margin-block: 0.3rem 0.6rem }
 b { color: var(--bright) }
 
