@@ -11,7 +11,7 @@ limits site
   only site/src/game, site/src/chimes may use Storage
 
   // A worker's script may never arrive, so all work goes through the one file that limits the wait.
-  only site/src/background may use Workers
+  only site/src/page_worker may use Workers
 
   // Every note goes through chimes.play, which first asks whether sound is allowed.
   only site/src/chimes may use site/src/speaker.Speaker.sound

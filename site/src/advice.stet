@@ -4,11 +4,11 @@ import ./cast { Guest }
 import ./figures { Portrait }
 import ./game
 import ./hand
-import ./judging { judge }
 import ./legend { Legend, Strokes, guard_words, stroke_words }
 import ./planner { Idea }
 import ./position { Position }
 import ./puzzle_views { PuzzleCard }
+import ./solver_runner { run_solver }
 import ./story
 
 pub view Advice() {
@@ -167,7 +167,7 @@ view Ideas() {
     restart on game.position
 
     asked = copy game.position
-    found = await judge((edit solver) => planner.ideas(edit solver, asked))
+    found = await run_solver((edit solver) => planner.ideas(edit solver, asked))
     @weighed = (asked, found)
   }
 

@@ -8,8 +8,8 @@ import ./layout
 import ./lookback
 import ./marks { Arrow, Bow, Halo, Ribbon, TradeNumbers, Wake }
 import ./scenery { Backdrop, Bridge, Ripples }
+import ./slip_marks
 import ./targets { Targets }
-import ./verdict
 
 const view_box = "0 0 {layout.width} {layout.height}"
 
@@ -42,7 +42,7 @@ pub view Board() {
         for guest in lookback.position.tied { <Bow at={hand.scene.point_of(guest)}/> }
       }
       if hand.is_planning { <TradeNumbers scene={hand.scene} chain={hand.chain}/> }
-      if verdict.slip_ahead is some((slip, better)) {
+      if slip_marks.slip_ahead is some((slip, better)) {
         <Arrow position={slip.before} move={better} is_slip={false}/>
         <Arrow position={slip.before} move={slip.move} is_slip={true}/>
       }

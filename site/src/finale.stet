@@ -5,8 +5,8 @@ import ./game
 import ./lookback
 import ./lookback_views { jump_to }
 import ./puzzles { Puzzle }
+import ./slip_marks
 import ./status
-import ./verdict
 
 pub view Finale() {
   var is_put_away = false
@@ -49,9 +49,9 @@ view Card(on.close) {
 }
 
 view TurningPoint(loser: House) {
-  if verdict.review is not some(review) {
+  if slip_marks.slips is not some(slips) {
     <p role="status">"Looking for slips…"</p>
-  } else if review.last_slip_by(loser) is some(turns) {
+  } else if slips.last_slip_by(loser) is some(turns) {
     <button on.click={jump_to(turns)}>"See where it turned"</button>
   } else {
     <p role="status">"{loser.title} made no slip."</p>

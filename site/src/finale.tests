@@ -76,7 +76,7 @@ fn seesaw() -> Record {
   played_at_random_until(Record { rival: :friend }, record => {
     winner = record.replay().position.winner() else return false
     var solver = Solver()
-    judged = slips.review(edit solver, record.replay().turns)
+    judged = slips.find_slips(edit solver, record.replay().turns)
     judged.last_slip_by(winner) is not none and judged.better.count(it => it is not none) >= 3
   })
 }

@@ -1,8 +1,8 @@
 // The match that's being played, and the computer's part in it.
 import storage
-import ./background
 import ./chimes
 import ./opponent { Choice, Level }
+import ./page_worker
 import ./position { Move }
 import ./progress { Progress }
 import ./puzzles { Puzzle }
@@ -114,6 +114,6 @@ task reply {
 // when the network has gone, a short freeze is better than a match that never goes on.
 pub fn think(level: Level, stand_in: Level? = none) -> Choice? {
   (asked, seed) = (copy @position, Int(@record.seed) + @turns.size)
-  answer = await background.run(() => opponent.choose(asked, level, seed))
+  answer = await page_worker.run(() => opponent.choose(asked, level, seed))
   answer else opponent.choose(asked, stand_in else level, seed)
 }

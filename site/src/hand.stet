@@ -3,10 +3,10 @@ import ./canal { Square }
 import ./cast { Guest }
 import ./game
 import ./hints { Hint }
-import ./judging { judge }
 import ./lookback
 import ./planner
 import ./scene { Scene }
+import ./solver_runner { run_solver }
 
 const catching_up_time = 20ms
 
@@ -61,7 +61,7 @@ fn find_hint() -> Hint? {
 
   // Without a worker the Doge would freeze the page, and the Courtier is much quicker.
   choice = try await game.think(:doge, stand_in: :courtier)
-  await judge((edit solver) => hints.advise(edit solver, choice.position, copy choice.move))
+  await run_solver((edit solver) => hints.advise(edit solver, choice.position, copy choice.move))
 }
 
 // Every choice comes through here, and calls off a hint that's on its way, which would replace it.

@@ -4,8 +4,8 @@ import ./game
 import ./lookback
 import ./position { Move }
 import ./record { Turn }
+import ./slip_marks
 import ./story
-import ./verdict
 
 // On a small screen, the button that was pressed may be far below the board.
 pub fn jump_to(turns: Size) {
@@ -39,7 +39,7 @@ pub view LookCard() {
         "Nobody has moved yet."
       }
     </p>
-    if verdict.slip_ahead is some((slip, better)) { <SlipNote slip={slip} better={better}/> }
+    if slip_marks.slip_ahead is some((slip, better)) { <SlipNote slip={slip} better={better}/> }
     if game.record.puzzle() is none {
       <button class="small" on.click={lookback.play_on()}>"Play on from here"</button>
     }

@@ -8,29 +8,30 @@ import ./sure_win { horizon, is_losing, is_slip }
 
 // `better` has an entry for each turn. For a slip that's a move to make instead, and otherwise
 // none.
-pub type Review { pub readonly turns: List<Turn>, pub readonly better: List<Move?> }
-  claim @better.size == @turns.size and every at, turn in @turns { is_verdict(turn, @better[at]) }
+pub type Slips { pub readonly turns: List<Turn>, pub readonly better: List<Move?> }
+  claim @better.size == @turns.size
+    and every at, turn in @turns { is_judged_rightly(turn, @better[at]) }
 
-spec fn is_verdict(turn: Turn, better: Move?) -> Bool {
+spec fn is_judged_rightly(turn: Turn, better: Move?) -> Bool {
   (better is not none) == is_slip(turn.before, turn.move)
     and if better is some(move) {
       turn.before.is_legal(move) and not is_losing(turn.before, move)
     }
 }
 
-pub fn review(edit solver: Solver, turns: [Turn]) -> Review {
+pub fn find_slips(edit solver: Solver, turns: [Turn]) -> Slips {
   require turns.all(turn => turn.before.allows(turn.move))
   claim if succeeds { result.turns == turns }
 
   var better = List<Move?>()
   for turn in turns { better.push(better_than(edit solver, turn)) }
-  Review { turns, better }
+  Slips { turns, better }
 }
 
 // The move that's offered instead of a slip is a hint's, so it's a sure win if there was one.
 fn better_than(edit solver: Solver, turn: Turn) -> Move? {
   proved require turn.before.is_legal(turn.move)
-  claim if succeeds { is_verdict(turn, result) }
+  claim if succeeds { is_judged_rightly(turn, result) }
 
   position = turn.before
   if not solver.wins(position.after(turn.move), position.turn.rival(), horizon) { return none }
@@ -39,7 +40,7 @@ fn better_than(edit solver: Solver, turn: Turn) -> Move? {
 }
 
 // How many turns came before this house's last slip.
-pub fn Review.last_slip_by(self, house: House) -> Size? {
+pub fn Slips.last_slip_by(self, house: House) -> Size? {
   claim if result is some(at) {
     at < @turns.size
       and @turns[at].before.turn == house

@@ -6,8 +6,8 @@ import ./game
 import ./lookback
 import ./lookback_views { jump_to }
 import ./position { guests_to_win }
+import ./slip_marks { better_at }
 import ./story
-import ./verdict { better_at }
 
 pub view Scoreboard() {
   <div class="scoreboard">

@@ -1,5 +1,5 @@
 // Runs the solver without freezing the page.
-import ./background
+import ./page_worker
 import ./solver { Paused, Solver }
 
 // This many take about as long as a frame.
@@ -7,8 +7,8 @@ const questions_per_slice = 100
 
 // The work is done in a worker. If that can't be loaded in time, as when the network has gone, it's
 // done here instead, a slice at a time.
-pub fn judge<R: Owned + Copy>(work: pure fn(edit Solver) -> R fails Paused uses nothing) -> R {
-  answer = await background.run(() => {
+pub fn run_solver<R: Owned + Copy>(work: pure fn(edit Solver) -> R fails Paused uses nothing) -> R {
+  answer = await page_worker.run(() => {
     var solver = Solver()
     work(edit solver) catch Paused {} { panic("a new solver has no limit") }
   })
