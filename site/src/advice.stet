@@ -4,6 +4,7 @@ import ./cast { Guest }
 import ./figures { Portrait }
 import ./game
 import ./hand
+import ./hinting
 import ./legend { Legend, Strokes, guard_words, stroke_words }
 import ./planner { Idea }
 import ./position { Position }
@@ -13,7 +14,7 @@ import ./story
 
 pub view Advice() {
   if game.record.puzzle() is some(puzzle) { <PuzzleCard puzzle={puzzle}/> }
-  if hand.hint is some(hint) and hand.may_move {
+  if hinting.hint is some(hint) and hand.may_move {
     <div class="hint" role="status">
       <p>"Hint: {story.headline(game.position, hint.move)}"</p>
       if hint.reason(game.position) is some(reason) { <small>{reason}</small> }

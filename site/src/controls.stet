@@ -5,6 +5,7 @@ import widgets/shortcuts { Command }
 import ./chimes
 import ./game
 import ./hand
+import ./hinting
 import ./lookback
 import ./new_match { NewMatch }
 import ./puzzle_views { PuzzleList }
@@ -35,7 +36,7 @@ pub fn press(event: KeyEvent) {
   match chosen {
     :open(dialog) => @open = dialog
     :undo => game.take_back()
-    :hint => hand.ask_for_hint()
+    :hint => hinting.ask()
     :let_go => hand.clear()
     :back => lookback.back()
     :forward => lookback.forward()
@@ -65,8 +66,8 @@ pub view TurnTools() {
     <button
       class="small"
       disabled={not hand.may_move}
-      aria-busy={hand.ask_for_hint.running}
-      on.click={hand.ask_for_hint()}
+      aria-busy={hinting.ask.running}
+      on.click={hinting.ask()}
     >
       <Icon name={icons.lightbulb}/>"Hint"
     </button>

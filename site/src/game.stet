@@ -1,7 +1,7 @@
 // The match that's being played, and the computer's part in it.
 import storage
 import ./chimes
-import ./opponent { Choice, Level }
+import ./opponent
 import ./page_worker
 import ./position { Move }
 import ./progress { Progress }
@@ -32,6 +32,9 @@ pub live is_settled = @record == @latest
 pub live is_over = @position.winner() is not none or @record.is_out_of_turns()
 live is_awaiting_move = @is_settled and not @is_over
 pub live is_human_turn = @is_awaiting_move and @record.is_human(@position.turn)
+
+// The search's luck comes from this, so a turn that's played again gets the same reply or hint.
+pub live turn_seed = Int(@record.seed) + @turns.size
 
 // Makes a person's move. A second click, or one that comes too late, does nothing.
 pub fn play(move: Move) {
@@ -105,15 +108,12 @@ task reply {
 
   :computer(level, _) = copy @record.rival else return
   await sleep(thinking_time)
-  choice = await think(level) else return
+  (asked, seed) = (copy @position, @turn_seed)
+  answer = await page_worker.run(() => opponent.choose(asked, level, seed))
+
+  // The worker keeps the page from freezing. If it can't be loaded in time, as when the network has
+  // gone, a short freeze is better than a match that never goes on.
+  choice = (answer else opponent.choose(asked, level, seed)) else return
   seen = copy @record
   @saved.change(it => it.add_reply(seen, choice))
-}
-
-// The search runs in a worker, so that the page doesn't freeze. If that can't be loaded in time, as
-// when the network has gone, a short freeze is better than a match that never goes on.
-pub fn think(level: Level, stand_in: Level? = none) -> Choice? {
-  (asked, seed) = (copy @position, Int(@record.seed) + @turns.size)
-  answer = await page_worker.run(() => opponent.choose(asked, level, seed))
-  answer else opponent.choose(asked, stand_in else level, seed)
 }

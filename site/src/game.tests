@@ -4,6 +4,7 @@ import ./cases { forced_handover }
 import ./cast { House }
 import ./helpers { played_at_random_until, written_moves }
 import ./moves { legal_moves }
+import ./opponent { Level }
 import ./record { Record }
 import ./visitor { chronicle, drawn_at, open_match, pick, saved_match, status }
 

@@ -2,17 +2,15 @@
 import ./canal { Square }
 import ./cast { Guest }
 import ./game
-import ./hints { Hint }
 import ./lookback
 import ./planner
 import ./scene { Scene }
-import ./solver_runner { run_solver }
-
-const catching_up_time = 20ms
 
 // One guest is a selection, and more are a trade that hasn't been made yet.
 var picked = List<Guest>()
-pub var hint: Hint? = none
+
+// This changes with every choice, even one that leaves the same guests picked.
+pub var choices_made = 0
 
 // No move is made in the past.
 pub live may_move = game.is_human_turn and not lookback.is_active
@@ -34,39 +32,12 @@ pub live scene = if @is_planning {
 task start_afresh {
   restart on game.record, game.is_settled, lookback.is_active
 
-  @hint = none
   clear()
 }
 
-// A hint is picked up and pointed out, but it's left to the person to make the move.
-pub action ask_for_hint() {
-  skip if running
-
-  if not @may_move { return }
-  found = await find_hint() else return
-
-  // Without a worker the page was busy until now, and a press from that time has yet to be heard.
-  await sleep(catching_up_time)
-  @hint = found
-  @picked = match found.move {
-    :pole(guest, _) => [guest]
-    :trade(chain) => chain
-    :wait => []
-  }
-}
-
-// The Doge proposes a move, and in a match the solver has the last word.
-fn find_hint() -> Hint? {
-  if game.record.puzzle() is not none { return Hint { move: (try await game.think(:doge)).move } }
-
-  // Without a worker the Doge would freeze the page, and the Courtier is much quicker.
-  choice = try await game.think(:doge, stand_in: :courtier)
-  await run_solver((edit solver) => hints.advise(edit solver, choice.position, copy choice.move))
-}
-
-// Every choice comes through here, and calls off a hint that's on its way, which would replace it.
+// Every choice comes through here.
 pub fn pick(chain: [Guest]) {
-  ask_for_hint.stop()
+  @choices_made += 1
   @picked = chain
 }
 

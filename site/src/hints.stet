@@ -1,4 +1,4 @@
-// The move that a hint gives in a match, and the reason for it.
+// The move that a hint gives in a match, and the reason for it. hinting.stet asks for it.
 import ./moves { legal_moves }
 import ./position { Move, Position }
 import ./solver { Solver, forward_poles }

@@ -4,6 +4,7 @@ import ./canal { Square, gate_row, guard_of }
 import ./cast { Guest }
 import ./game
 import ./hand
+import ./hinting
 import ./layout { Point }
 import ./legend { guard_words }
 import ./lookback
@@ -72,7 +73,7 @@ view Destination(guest: Guest, square: Square) {
     at={layout.middle_of(square)}
     class="destination"
     class.gift={is_gift}
-    class.hinted={hand.hint?.move == Move.pole(guest, square)}
+    class.hinted={hinting.hint?.move == Move.pole(guest, square)}
     aria-label={
       if square.is_ball() { "Land at {square.title()}: {caption}" } else { "Pole to {caption}" }
     }
