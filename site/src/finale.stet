@@ -51,8 +51,8 @@ view Card(on.close) {
 view TurningPoint(loser: House) {
   if slip_marks.slips is not some(slips) {
     <p role="status">"Looking for slips…"</p>
-  } else if slips.last_slip_by(loser) is some(turns) {
-    <button on.click={jump_to(turns)}>"See where it turned"</button>
+  } else if slips.last_slip_by(loser) is some(turn_count) {
+    <button on.click={jump_to(turn_count)}>"See where it turned"</button>
   } else {
     <p role="status">"{loser.title} made no slip."</p>
   }

@@ -74,9 +74,9 @@ pub fn take_back() {
   @saved.change(it => it.take_back(seen))
 }
 
-pub fn play_on(turns: Size) {
+pub fn play_on(turn_count: Size) {
   seen = copy @latest
-  @saved.change(it => it.play_on(seen, turns))
+  @saved.change(it => it.play_on(seen, turn_count))
 }
 
 task catch_up {

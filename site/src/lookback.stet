@@ -4,7 +4,7 @@ import ./game
 import ./record { Record }
 
 // How many turns of this record are shown. It's kept in the tab alone, so a reload forgets it.
-data Look { record: Record, turns: Int }
+data Look { record: Record, turn_count: Int }
 
 var look: Look? = none
 
@@ -24,25 +24,30 @@ task keep_up {
   if @look is none { play_on.stop() }
 }
 
-live count = if @kept is some(look) { min(look.turns, game.turns.size) } else { game.turns.size }
-pub live is_active = @count < game.turns.size
+live shown_count = if @kept is some(look) {
+  min(look.turn_count, game.turns.size)
+} else {
+  game.turns.size
+}
+
+pub live is_active = @shown_count < game.turns.size
 
 // The position that's shown, and the turns that led to it.
-pub live position = game.turns.get(@count)?.before else game.position
-pub live turns = game.turns[..@count].list()
+pub live position = game.turns.get(@shown_count)?.before else game.position
+pub live turns = game.turns[..@shown_count].list()
 
 // Shows the board as it was after this many turns. The latest turn is the present.
-pub fn show(turns: Size) {
+pub fn show(turn_count: Size) {
   claim never uses Storage
 
-  @look = if turns < game.turns.size { Look { record: game.latest, turns } } else { none }
+  @look = if turn_count < game.turns.size { Look { record: game.latest, turn_count } } else { none }
 }
 
 pub fn back() {
-  if @count > 0 { show(@count - 1) }
+  if @shown_count > 0 { show(@shown_count - 1) }
 }
 
-pub fn forward() { show(@count + 1) }
+pub fn forward() { show(@shown_count + 1) }
 pub fn leave() { show(game.turns.size) }
 
 // Makes the position that's shown the match.
@@ -59,5 +64,5 @@ pub action play_on() {
     return
   }
 
-  if @is_active { game.play_on(@count) }
+  if @is_active { game.play_on(@shown_count) }
 }

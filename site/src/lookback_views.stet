@@ -8,8 +8,8 @@ import ./slip_marks
 import ./story
 
 // On a small screen, the button that was pressed may be far below the board.
-pub fn jump_to(turns: Size) {
-  lookback.show(turns)
+pub fn jump_to(turn_count: Size) {
+  lookback.show(turn_count)
   Window.scroll_into_view("headline")
   Window.scroll_into_view("board")
 }

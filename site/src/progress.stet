@@ -120,16 +120,16 @@ pub fn Progress.take_back(edit self, seen: Record) {
 }
 
 // Drops all but the first turns of a match. A puzzle can't be played on like this.
-pub fn Progress.play_on(edit self, seen: Record, turns: Size) {
-  spec is_earlier = seen.start is :deal(_) and turns < seen.replay().turns.size
+pub fn Progress.play_on(edit self, seen: Record, turn_count: Size) {
+  spec is_earlier = seen.start is :deal(_) and turn_count < seen.replay().turns.size
   claim if old @current() == seen and is_earlier {
-    @current() == Record { ..seen, moves: seen.moves[..turns] } and @attempt is none
+    @current() == Record { ..seen, moves: seen.moves[..turn_count] } and @attempt is none
   } else {
     identical(self, old self)
   }
 
-  if @current() == seen and seen.puzzle() is none and turns < seen.replay().turns.size {
-    @put(Record { ..seen, moves: seen.moves[..turns] })
+  if @current() == seen and seen.puzzle() is none and turn_count < seen.replay().turns.size {
+    @put(Record { ..seen, moves: seen.moves[..turn_count] })
   }
 }
 
