@@ -1,7 +1,7 @@
 // The Gondolier's one habit: it rows whoever can get nearest the ball.
 import ./cast { Guest }
+import ./handover { hands_over, is_fatal, is_sound }
 import ./moves { legal_moves }
-import ./opponent { hands_over, is_fatal, is_sound }
 import ./position { Move, Position }
 
 // Returns none once the match is over.

@@ -1,6 +1,7 @@
 import ./cases { gondolier_wins, higher_row, no_move, no_pole, own_guest, rows_dario }
 import ./cast { House }
 import ./helpers { written_move }
+import ./opponent
 import ./setup { written }
 
 fn chosen(position: Position, seed: Int = 0) -> Move? {

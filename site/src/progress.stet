@@ -1,7 +1,8 @@
 // All that the browser keeps between visits, and each way in which that can change.
 import json { Json }
 import ./cast { House }
-import ./opponent { Choice, is_sound }
+import ./handover { is_sound }
+import ./opponent { Choice }
 import ./position { Move }
 import ./puzzles { Puzzle }
 import ./record { Record, Rival, Start }

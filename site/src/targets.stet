@@ -4,11 +4,11 @@ import ./canal { Square, gate_row, guard_of }
 import ./cast { Guest }
 import ./game
 import ./hand
+import ./handover { hands_over }
 import ./hinting
 import ./layout { Point }
 import ./legend { guard_words }
 import ./lookback
-import ./opponent { hands_over }
 import ./position { Move }
 
 pub view Targets() {
