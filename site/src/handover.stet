@@ -1,6 +1,7 @@
 // The rule that every rival keeps: it never hands you the match while it has another move.
-import ./canal { Square, ball_row }
+import ./canal { ball_row }
 import ./cast { Guest }
+import ./moves { legal_moves }
 import ./position { Move, Position }
 
 // Keeps the proposed move if it's legal and safe, and otherwise looks for one that is.
@@ -16,62 +17,10 @@ pub fn safeguard(position: Position, proposed: Move?) -> Move? {
     return move
   }
 
-  if position.winner() is not none { return none }
-  if position.allows(:wait) { return Move.wait }
-  if any_trade(position) is some((one, other)) { return Move.trade([one, other]) }
-
-  // Only poles are left.
-  prove every other: Move { not position.is_legal(other) or other is :pole(_, _) }
-  any_pole(position, must_be_safe: true) else any_pole(position, must_be_safe: false)
-}
-
-// Every chain begins with a single trade, so it's enough to try those.
-fn any_trade(position: Position) -> (Guest, Guest)? {
-  claim if result is some((one, other)) { position.may_begin(one, other) }
-  claim if result is none {
-    every chain: List<Guest> { not position.may_trade(chain) }
-  }
-
-  for one in Guest.all {
-    if Guest.all.first_where(other => position.may_begin(one, other)) is some(other) {
-      return (one, other)
-    }
-  }
-
-  none
-}
-
-fn any_pole(position: Position, must_be_safe: Bool) -> Move? {
-  claim if result is some(move) { is_fit(position, move, must_be_safe) }
-  claim if result is none {
-    every guest: Guest {
-      every to: Square {
-        not position.is_legal(:pole(guest, to))
-          or (must_be_safe and is_fatal(position, :pole(guest, to)))
-      }
-    }
-  }
-
-  for at, guest in Guest.all {
-    invariant every earlier in Guest.all[..at] {
-      every to: Square {
-        not position.is_legal(:pole(earlier, to))
-          or (must_be_safe and is_fatal(position, :pole(earlier, to)))
-      }
-    }
-
-    for to in position.destinations(guest) {
-      if is_fit(position, :pole(guest, to), must_be_safe) { return Move.pole(guest, to) }
-    }
-  }
-
-  none
-}
-
-fn is_fit(position: Position, move: Move, must_be_safe: Bool) -> Bool {
-  claim result == (position.is_legal(move) and not (must_be_safe and is_fatal(position, move)))
-
-  position.allows(move) and not (must_be_safe and hands_over(position, move))
+  // The first trade is preferred, then the first safe move, and last of all a fatal one.
+  moves = legal_moves(position)
+  safe = moves.filter(move => not hands_over(position, move))
+  safe.first_where(move => move is :trade(_)) else safe.first() else moves.first()
 }
 
 // Whether this move would make the rival the winner.

@@ -1,5 +1,4 @@
 import ./helpers { random_match, written_move }
-import ./moves { legal_moves }
 import ./opponent { choose }
 import ./setup { written }
 
@@ -18,6 +17,15 @@ test "a fatal proposal is replaced by a safe move" {
   expect safeguard(position, fatal) is some(move) and not hands_over(position, move)
   expect choose(position, each(:gondolier, :novice, :courtier, :doge), 1) is some(choice)
     and choice.move != fatal
+}
+
+test "a safe trade is preferred to a safe pole, in place of a fatal proposal" {
+  position = written(
+    "a7 moon_heron, c6 moon_fox, a1 moon_lion, b1 sun_heron, f1 moon_jester, f4 sun_fox, d1 sun_jester, a4 sun_lion",
+    turn: :moon,
+  )
+  expect position.allows(written_move("Chiara a3"))
+  expect safeguard(position, written_move("Bruno b7")) == written_move("Chiara → Dario")
 }
 
 test "the check works for Sun too, and lets a first guest land" {

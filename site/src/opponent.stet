@@ -1,16 +1,15 @@
-// The computer's choice of move. The search proposes one, and a small proved check decides. The
-// Gondolier doesn't search, and its habit is proved to pass that check.
+// The computer's choice of move. The Gondolier has a habit, and the other levels search.
 import json { Json }
 import ./gondolier
 import ./handover { is_sound, safeguard }
 import ./position { Move, Position }
-import ./search
+import ./search { Blur, Depth }
 
-pub table Level | title: Str  | depth: Int | blur: Int {
-  gondolier     | "Gondolier" | 0          | 0
-  novice        | "Novice"    | 2          | 70
-  courtier      | "Courtier"  | 4          | 20
-  doge          | "Doge"      | 8          | 6
+pub table Level | title: Str {
+  gondolier     | "Gondolier"
+  novice        | "Novice"
+  courtier      | "Courtier"
+  doge          | "Doge"
 }
 
 pub Level is Json
@@ -18,8 +17,8 @@ pub Level is Json
 // The search stops after this many positions, so that nobody waits long for a move.
 const budget = 150_000
 
-// A move that has passed the check, and the position that it's for. Only this file can make one,
-// and nothing else is saved as the computer's move.
+// A move that keeps the rule in handover.stet, and the position that it's for. Only this file can
+// make one, and nothing else is saved as the computer's move.
 pub type Choice { pub readonly position: Position, pub readonly move: Move }
   claim is_sound(@position, @move)
 
@@ -34,12 +33,19 @@ pub fn choose(position: Position, level: Level, seed: Int) -> Choice? {
   // A panic would leave the computer thinking forever. The search recurs only to a level's depth.
   claim never panics except ["deep recursion"]
 
-  if level == :gondolier {
-    return Choice { position, move: try gondolier.habitual_move(position) }
+  move = match level {
+    :gondolier => gondolier.habitual_move(position)
+    :novice => searched_move(position, seed, depth: 2, blur: 70)
+    :courtier => searched_move(position, seed, depth: 4, blur: 20)
+    :doge => searched_move(position, seed, depth: 8, blur: 6)
   }
 
-  proposed = search.best_move(position, level.depth, level.blur, budget, seed)
-  Choice { position, move: try safeguard(position, proposed) }
+  Choice { position, move: try move }
+}
+
+// The search proposes a move, and a small proved check decides.
+fn searched_move(position: Position, seed: Int, depth: Depth, blur: Blur) -> Move? {
+  safeguard(position, search.best_move(position, depth, blur, budget, seed))
 }
 
 // In the same position, the Gondolier always makes the same move.
