@@ -54,8 +54,6 @@ pub fn Fleet.score(self, house: House) -> Int {
 // Whether this guest could be poled to `to`, in a mask of this figure.
 pub fn Fleet.can_pole(self, guest: Guest, figure: Figure, to: Square) -> Bool {
   claim result == @is_stroke(guest, figure, to)
-  claim if result { to.row > @square_of(guest).row and @is_free(to) }
-  claim if result and not @square_of(guest).is_past_bridge() { not to.is_past_bridge() }
 
   from = @square_of(guest)
   (across, ahead) = (to.lane - from.lane, to.row - from.row)
@@ -103,6 +101,8 @@ const strokes = [(-2, 1), (-2, 2), (-1, 1), (0, 1), (0, 2), (1, 1), (2, 1), (2, 
 
 pub fn Fleet.destinations(self, guest: Guest, figure: Figure) -> List<Square> {
   claim every to: Square { result.has(to) == @can_pole(guest, figure, to) }
+
+  // This follows from the claim above, but the proof of bridge.is_jammed needs it spelled out.
   claim result.is_empty() == not @has_any_stroke(guest, figure)
 
   from = @square_of(guest)

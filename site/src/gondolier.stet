@@ -8,6 +8,8 @@ import ./position { Move, Position }
 pub fn habitual_move(position: Position) -> Move? {
   claim (result is none) == (position.winner() is not none)
   claim if result is some(move) { is_habit(position, move) }
+
+  // The habit implies this, and saying so spares opponent.choose a long search for its proof.
   claim is_sound(position, result)
 
   best = try legal_moves(position).min_by(move => rank(position, move))

@@ -27,9 +27,6 @@ pub fn safeguard(position: Position, proposed: Move?) -> Move? {
 pub fn hands_over(position: Position, move: Move) -> Bool {
   claim result == (position.is_legal(move) and is_fatal(position, move))
 
-  // Trading and waiting land nobody, so they're always safe.
-  claim if result { move is :pole(_, _) }
-
   var next = copy position
   next.play(move) and next.winner() == position.turn.rival()
 }

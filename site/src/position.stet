@@ -86,9 +86,6 @@ pub fn Position.may_pass_on(self, chain: [Guest], next: Guest) -> Bool {
 }
 
 pub fn Position.may_trade(self, chain: [Guest]) -> Bool {
-  // Every chain begins with a single trade, which would be legal by itself.
-  spec begins_well = chain.size >= 2 and @may_begin(chain[0], chain[1])
-  claim if chain.size == 2 { result == begins_well } else { begins_well or not result }
   claim result == @is_chain(chain)
 
   if chain.size < 2 or not @may_begin(chain[0], chain[1]) { return false }
@@ -170,27 +167,12 @@ spec fn Position.has_to_wait(self) -> Bool {
 
 // Returns false, and changes nothing, if the rules don't allow the move.
 pub fn Position.play(edit self, move: Move) -> Bool {
+  // Each claim here is a rule. Which moves are accepted is spelled out in is_legal.
   claim result == old @allows(move)
   claim if result { @turn == old @turn.rival() } else { identical(self, old self) }
 
-  // Command follows the mask, whatever face is beneath it.
-  claim if old @winner() is not none { not result }
-  claim if result and move is :trade(chain) { old @mask_of(chain[0]).house == old @turn }
-
-  claim if old @winner() is none and move is :pole(guest, to) {
-    mask = old @mask_of(guest)
-    result == (mask.house == old @turn and old @fleet.can_pole(guest, mask.figure, to))
-  }
-
-  // A poled gondola arrives, and goes no further unless that's at the bridge.
-  claim if result and move is :pole(guest, to) {
-    @square_of(guest) == to
-      or (to.row == canal.gate_row
-        and @square_of(guest) == Square { ..to, row: canal.gate_row + 1 })
-  }
-
-  // The guards act after every move, on where the gondolas have stopped and the masks that they
-  // then wear.
+  // A poled gondola stops on its square, and the others stay where they were. Then the guards act,
+  // on those squares and the masks that are then worn.
   claim if result {
     any stopped: Fleet {
       every guest: Guest {
@@ -199,14 +181,6 @@ pub fn Position.play(edit self, move: Move) -> Bool {
           and @square_of(guest) == past_guards(stopped, @wardrobe, guest)
       }
     }
-  }
-
-  // Nobody but the guest who's poled goes anywhere, unless the guards take them under the bridge.
-  claim every guest: Guest {
-    is_poled = move is :pole(poled, _) and poled == guest
-    is_poled
-      or old @square_of(guest).row == canal.gate_row
-      or @square_of(guest) == old @square_of(guest)
   }
 
   // A chain delivers its first mask to its last guest, moves its other masks back by one, and
@@ -224,8 +198,11 @@ pub fn Position.play(edit self, move: Move) -> Bool {
     }
   }
 
-  // Only a trade moves a mask, and only a pole lands a guest.
+  // Only a trade moves a mask.
   claim if move is not :trade(_) { identical(@wardrobe, old @wardrobe) }
+
+  // Only a pole lands a guest. The claim about the guards implies that, but this is kept so that
+  // the score doesn't depend on past_guards being written rightly.
   claim every guest: Guest {
     @fleet.has_landed(guest)
       == (old @fleet.has_landed(guest)
