@@ -12,7 +12,7 @@ It's written in Stet. To start it, run the first of these commands.
 
 ## How to play
 
-At a first visit you are Sun, and the Novice is Moon. Try these three turns.
+Pick anyone in one of your masks. Then pick a lit square to pole there, or a pink badge to plan a trade. At a first visit you are Sun and the Novice is Moon, so try these three turns.
 
 1. Pick Bruno, and then the lit square d4. The guard admits his Sun mask, so he passes under the bridge. Moon poles Marco to c4, and he passes too.
 2. Pick Bruno again, and then the right-hand "Sun scores". He lands at the ball. Moon lands Marco, and each house has 1 of 2.
@@ -50,7 +50,7 @@ The Gondolier, which New match lists first, doesn't plan and leaves nothing to c
 - **Once a match is won,** and not before, the chronicle marks every slip by either house. The position before a slip names and draws it, with a move that wasn't losing. "See where it turned" goes to the position before the loser's last slip, and if there was none, the finale says so.
 - **"Trades to consider"** lists up to three chains that would win back a guest, get one past a guard, or take one of your rival's. None is a slip or gives up a sure win. Each aim gets the shortest chain that's left, if there's any, and a chain that serves several is listed once. Each entry names your own guests whom it lends away.
 - **A hint** starts a quickest sure win if there is one. If every move is losing, it holds out longest. Otherwise it's no slip. It says which of these it is, and in the last case what the move does for you.
-- **A hint replaces an earlier plan, and never a later one.** Picking a guest or a suggested trade, changing or canceling the plan, or pressing Escape calls off a hint that's on its way. Hint can then be pressed again at once.
+- **A hint replaces an earlier plan, and never a later one.** Picking a guest or a suggested trade, changing or canceling the plan, or pressing Escape calls off a hint that's on its way, in a match or a puzzle. Hint can then be pressed again at once.
 - **No advice or mark is shown until it's certain,** and the page goes on working meanwhile.
 
 ### Puzzles
@@ -98,8 +98,8 @@ The proofs take the tables of guests and masks in cast.stet as given. Except whe
 ## What's only tested
 
 - The tests try all 24 deals, the link numbers of every chain that the canal has room for, and every line of each puzzle, which has just one first move that wins in time.
-- Random matches test that a chain is found whenever there is one, and is the shortest. They also test which trades are suggested, and that the rivals who search stop your next move from winning.
-- Worked matches test a hint's words, how well the rivals play, and that each one's moves and older saves stay as they are.
+- Random matches test that a chain is found whenever there is one, and is the shortest. They also test which trades are suggested, and that the rivals who search stop your next move from winning if they can.
+- Worked matches test a hint's words, how well the rivals play, one recorded line of moves for each that searches, and that older saves still open.
 - Page tests cover what the page draws and says, and what it passes to the proved code, such as the rival that you chose, the guests that you picked and the turn to play on from. They include the example above, a whole match played by clicks, puzzles that run out of turns, hints that are called off, and two tabs at once.
 - Layouts, warnings and the sizes of names and badges are measured in a sample of windows.
 - Scripts try the built page with a download that's slow, fails or stalls.

@@ -2,7 +2,7 @@
 import random
 import test_tabs { css, open_tab, wait }
 import ./cases { blocked_arch }
-import ./helpers { only, played_at_random, played_at_random_until, written_move }
+import ./helpers { played_at_random, played_at_random_until, written_move }
 import ./record { Record }
 import ./setup { opening }
 import ./visitor { chronicle, make_move, open_match, pick, players, pole, status }
